@@ -1,0 +1,20 @@
+# Notes
+
+## Open questions for the owner
+- **The old planner's source wasn't supplied.** legacy/route_planner.py is written from SPEC.md's one
+  sentence about it, so "the old calendar" is that file's, and savings over the real one may differ.
+  Can the real one take its place?
+- **Which gaps are acceptable?** SPEC.md doesn't say. They're 6 to 8 days for a weekly site, 12 to 16
+  for one that's seen twice a month, and 28 for a monthly one.
+- **Is a month four weeks?** It is here, so that the calendar repeats on the same weekdays. A monthly
+  site gets 13 visits a year.
+- **Is an old calendar valid if one of its days is too long?** SPEC.md gives a day no length, but
+  without one the least driving comes from crowding every visit into four days. So the vet states
+  one, and an old calendar that breaks it isn't valid. The new one may then drive more.
+
+## Rules that always hold
+1. Every site gets exactly the number of visits that it needs.
+2. No two visits to a site are too close together or too far apart, even across the month's end.
+3. I never go from a quarantined site to a clean one on the same day.
+4. I never work on a day off, or for longer than my working day.
+5. If the old calendar keeps rules 1 to 4, the new one never has more driving.
