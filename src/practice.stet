@@ -1,0 +1,69 @@
+// The vet's practice: its sites, the working week, and how long each drive takes.
+import json { Json }
+import unicode
+import ./month { Day, Frequency, Weekday, weekday }
+import ./roads { Point, Speed }
+
+pub type Minutes = Int where 1 <= it <= 24 * 60
+pub type Name = Text where not unicode.trim(it).is_empty(), "can't be blank"
+pub type Workdays = List<Weekday> where not it.is_empty(), "needs at least one day"
+
+pub data Site {
+  name: Name,
+  at: Point,
+  visits: Frequency,
+  minutes: Minutes,  // how long a visit takes
+  quarantined: Bool = false,
+}
+
+// What a practice file holds.
+pub data Description {
+  home: Point,
+  speed_kmh: Speed,
+  day_minutes: Minutes,  // the longest working day, with its driving and its visits
+  workdays: Workdays = [:mon, :tue, :wed, :thu, :fri],
+  sites: List<Site>,
+}
+
+pub Description is Json
+
+// A site's position in the practice's list. The number after the last site stands for home.
+pub type Place = Size
+
+pub type Practice {
+  pub readonly sites: List<Site>,
+  pub readonly workdays: Workdays,
+  pub readonly day_minutes: Minutes,
+  drives: List<List<u32>>,  // the minutes from each place to each other one
+}
+
+pub data RepeatedName { name: Text }
+
+pub fn Practice.new(description: Description) -> Practice {
+  var names = Set<Text>()
+  for site in description.sites {
+    if not names.add(unicode.name_key(site.name)) { fail RepeatedName { name: site.name } }
+  }
+
+  var points = description.sites.map(site => site.at)
+  points.push(description.home)
+  speed = description.speed_kmh
+
+  Practice {
+    sites: description.sites,
+    workdays: description.workdays,
+    day_minutes: description.day_minutes,
+    drives: points.map(from => points.map(to => roads.drive_minutes(from, to, speed))),
+  }
+}
+
+// An unknown field is refused, or a misspelled "quarantined" would make its site a clean one.
+pub fn Practice.parse(source: [u8]) -> Practice {
+  Practice(json.decode_strict<Description>(source))
+}
+
+pub fn Practice.home(self) -> Place { @sites.size }
+
+pub fn Practice.drive(self, from: Place, to: Place) -> u32 { @drives[from][to] }
+
+pub fn Practice.works_on(self, day: Day) -> Bool { @workdays.has(weekday(day)) }

@@ -1,0 +1,17 @@
+#!/bin/sh
+# Runs the built program, $PROGRAM, on a real file.
+set -e
+
+cat > practice.json <<'END'
+{"home": {"lat": 0, "lon": 0}, "speed_kmh": 60, "day_minutes": 480, "sites": [
+  {"name": "Far Hatchery", "at": {"lat": 0, "lon": 1}, "visits": "weekly", "minutes": 60, "quarantined": true},
+  {"name": "Far Lake", "at": {"lat": 0, "lon": 1.1}, "visits": "weekly", "minutes": 45}
+]}
+END
+"$PROGRAM" practice.json > out
+grep -qx 'Visits a month: 8' out
+
+code=0
+"$PROGRAM" missing.json 2> err || code=$?
+test "$code" = 2
+grep -q 'no such file or folder' err
