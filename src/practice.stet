@@ -64,6 +64,19 @@ pub fn Practice.parse(source: [u8]) -> Practice {
 
 pub fn Practice.home(self) -> Place { @sites.size }
 
-pub fn Practice.drive(self, from: Place, to: Place) -> u32 { @drives[from][to] }
+pub fn Practice.drive(self, from: Place, to: Place) -> u32 {
+  claim result == @exact_drive(from, to)
+
+  @drives[from][to]
+}
+
+// A claim needs a value even for a place that doesn't exist, where the code would panic.
+pub spec fn Practice.exact_drive(self, from: Place, to: Place) -> Int {
+  if from < @drives.size and to < @drives[from].size { @drives[from][to] } else { 0 }
+}
+
+pub spec fn Practice.exact_visit(self, stop: Place) -> Int {
+  if stop < @sites.size { @sites[stop].minutes } else { 0 }
+}
 
 pub fn Practice.works_on(self, day: Day) -> Bool { @workdays.has(weekday(day)) }

@@ -1,0 +1,42 @@
+// Builds small practices and calendars for the tests.
+import ./calendar { Calendar, Route }
+import ./month { Day, Frequency, Weekday }
+import ./practice { Description, Minutes, Practice, Site, Workdays }
+import ./roads { Point }
+
+// A point that's this many minutes east and north of home. It's a hair closer, since drives are
+// rounded up.
+fn point(east: Int, north: Int) -> Point {
+  degrees_a_minute = 1.0 / 111.2
+  Point { lat: F64(north) * degrees_a_minute, lon: F64(east) * degrees_a_minute }
+}
+
+// A site whose visits take 30 minutes.
+pub fn site(visits: Frequency, east: Int, north: Int = 0, quarantined: Bool = false) -> Site {
+  Site { name: "Pond", at: point(east, north), visits, minutes: 30, quarantined }
+}
+
+// Numbers the sites' names, as in "Pond 0".
+pub fn practice_of(
+  sites: [Site],
+  day_minutes: Minutes = 480,
+  workdays: [Weekday] = [:mon, :tue, :wed, :thu, :fri],
+) -> Practice {
+  Practice(Description {
+    home: point(0, 0),
+    speed_kmh: 60,
+    day_minutes,
+    workdays: copy workdays,
+    sites: List.filled_by(sites.size, at => Site { ..sites[at], name: "Pond {at}" }),
+  })
+}
+
+// Takes each site's days, and visits each day's sites in the order they're listed.
+pub fn calendar_of(days_by_site: [List<Day>]) -> Calendar {
+  var routes = calendar.empty()
+  for place, days in days_by_site {
+    for day in days { routes[day].push(place) }
+  }
+
+  routes
+}
