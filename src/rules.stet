@@ -1,0 +1,127 @@
+// What makes a calendar valid, and the check that every calendar goes through.
+import ./calendar { Calendar, Route, day_length, exact_day_length }
+import ./month { Day, Frequency, month_days }
+import ./practice { Place, Practice }
+
+// **Every site gets exactly its visits.**
+pub spec fn has_required_visits(days: [Route], place: Place, frequency: Frequency) -> Bool {
+  days.sum(route => route.count_of(place)) == frequency.visits
+}
+
+// The calendar repeats, so day 28 is day 0 again.
+pub spec fn is_visited(days: [Route], place: Place, day: Int) -> Bool {
+  days.size == month_days and day >= 0 and days[day % month_days].has(place)
+}
+
+// **Gaps are acceptable.** After a visit, the next one is neither too soon nor too late.
+pub spec fn has_acceptable_gaps(days: [Route], place: Place, frequency: Frequency) -> Bool {
+  every day in 0..month_days {
+    if is_visited(days, place, day) { is_next_visit_on_time(days, place, frequency, day) }
+  }
+}
+
+spec fn is_next_visit_on_time(days: [Route], place: Place, frequency: Frequency, day: Int) -> Bool {
+  (every later in day + 1..day + frequency.shortest_gap { not is_visited(days, place, later) })
+    and any later in day + 1..=day + frequency.longest_gap { is_visited(days, place, later) }
+}
+
+// **No clean site follows a quarantined one.**
+pub spec fn has_quarantined_last(practice: Practice, route: [Place]) -> Bool {
+  every later, stop in route {
+    stop < practice.sites.size and every earlier in route[..later] {
+      if earlier < practice.sites.size and practice.sites[earlier].quarantined {
+        practice.sites[stop].quarantined
+      }
+    }
+  }
+}
+
+// **The work fits the working week.**
+pub spec fn fits_day(practice: Practice, route: [Place], day: Day) -> Bool {
+  (route.is_empty() or practice.works_on(day))
+    and exact_day_length(practice, route) <= practice.day_minutes
+}
+
+pub spec fn is_valid(practice: Practice, days: [Route]) -> Bool {
+  days.size == month_days
+    and (every day in 0..month_days {
+      has_quarantined_last(practice, days[day]) and fits_day(practice, days[day], day)
+    })
+    and every place, site in practice.sites {
+      has_required_visits(days, place, site.visits)
+        and has_acceptable_gaps(days, place, site.visits)
+    }
+}
+
+pub type Breach =
+  | unknown_site(Day)
+  | clean_after_quarantined(Day)
+  | day_off(Day)
+  | long_day(Day)
+  | wrong_visit_count(Place)
+  | bad_gap(Place)
+
+// Returns a rule that the calendar breaks, or none if it's valid.
+pub fn find_breach(practice: Practice, days: Calendar) -> Breach? {
+  claim (result is none) == is_valid(practice, days)
+
+  for day in 0..month_days {
+    if day_breach(practice, days[day], day) is some(breach) { return breach }
+  }
+
+  for place, site in practice.sites {
+    if visit_count(days, place) != site.visits.visits { return :wrong_visit_count(place) }
+    if not are_gaps_acceptable(days, place, site.visits) { return :bad_gap(place) }
+  }
+
+  none
+}
+
+fn day_breach(practice: Practice, route: [Place], day: Day) -> Breach? {
+  claim (result is none)
+    == (has_quarantined_last(practice, route) and fits_day(practice, route, day))
+
+  var is_contaminated = false
+  for stop in route {
+    site = practice.sites.get(stop) else return :unknown_site(day)
+    if is_contaminated and not site.quarantined { return :clean_after_quarantined(day) }
+    is_contaminated = site.quarantined
+  }
+
+  if not route.is_empty() and not practice.works_on(day) { return :day_off(day) }
+  if day_length(practice, route) > practice.day_minutes { return :long_day(day) }
+  none
+}
+
+fn visit_count(days: Calendar, place: Place) -> Int {
+  claim result == days.sum(route => route.count_of(place))
+
+  var count = 0
+  for route in days { count += route.count(stop => stop == place) }
+  count
+}
+
+fn are_gaps_acceptable(days: Calendar, place: Place, frequency: Frequency) -> Bool {
+  claim result == has_acceptable_gaps(days, place, frequency)
+
+  for day in 0..month_days {
+    if not days[day].has(place) { continue }
+    gap = next_visit(days, place, day) - day
+    if not frequency.shortest_gap <= gap <= frequency.longest_gap { return false }
+  }
+
+  true
+}
+
+// Counts on into the next month, where the visit on `day` itself comes around again.
+fn next_visit(days: Calendar, place: Place, day: Day) -> Int {
+  claim day < result <= day + month_days
+  claim if is_visited(days, place, day) { is_visited(days, place, result) }
+  claim every between in day + 1..result { not is_visited(days, place, between) }
+
+  for later in day + 1..day + month_days {
+    if days[later % month_days].has(place) { return later }
+  }
+
+  day + month_days
+}
