@@ -22,7 +22,11 @@ pub spec fn has_acceptable_gaps(days: [Route], place: Place, frequency: Frequenc
 
 spec fn is_next_visit_on_time(days: [Route], place: Place, frequency: Frequency, day: Int) -> Bool {
   (every later in day + 1..day + frequency.shortest_gap { not is_visited(days, place, later) })
-    and any later in day + 1..=day + frequency.longest_gap { is_visited(days, place, later) }
+    and is_visited_within(days, place, day, frequency.longest_gap)
+}
+
+pub spec fn is_visited_within(days: [Route], place: Place, today: Int, wait: Int) -> Bool {
+  any later in today + 1..=today + wait { is_visited(days, place, later) }
 }
 
 // **No clean site follows a quarantined one.**
@@ -51,6 +55,71 @@ pub spec fn is_valid(practice: Practice, days: [Route]) -> Bool {
       has_required_visits(days, place, site.visits)
         and has_acceptable_gaps(days, place, site.visits)
     }
+}
+
+// The next two are the harms that the rules are there to prevent. Their days run on through any
+// number of months.
+
+// Fish are never left unseen. Whatever day it is, the vet will come within the longest gap.
+pub proof fn no_site_is_neglected(practice: Practice, days: [Route], place: Place, today: Int) {
+  require is_valid(practice, days), place < practice.sites.size, today >= 0
+  claim is_visited_within(days, place, today, practice.sites[place].visits.longest_gap)
+
+  frequency = practice.sites[place].visits
+  prove any route in days { route.has(place) }
+  if days.find_where(route => route.has(place)) is some(first) {
+    visits_keep_coming(days, place, frequency, first, today + month_days)
+    prove every later in today + 1..=today + frequency.longest_gap {
+      is_visited(days, place, later) == is_visited(days, place, later + month_days)
+    }
+  }
+}
+
+// A farmer never pays for a visit that comes too soon after another.
+pub proof fn no_visit_is_wasted(practice: Practice, days: [Route], place: Place, a: Int, b: Int) {
+  require is_valid(practice, days), place < practice.sites.size
+  require a < b, is_visited(days, place, a), is_visited(days, place, b)
+  claim b - a >= practice.sites[place].visits.shortest_gap
+
+  gaps_repeat(days, place, practice.sites[place].visits, a)
+}
+
+proof fn gaps_repeat(days: [Route], place: Place, frequency: Frequency, day: Int) {
+  require has_acceptable_gaps(days, place, frequency), is_visited(days, place, day)
+  claim is_next_visit_on_time(days, place, frequency, day)
+
+  start = day - day % month_days
+  prove is_next_visit_on_time(days, place, frequency, day % month_days)
+  prove every later in day + 1..=day + month_days {
+    is_visited(days, place, later) == is_visited(days, place, later - start)
+  }
+
+  prove every later in day % month_days + 1..=day % month_days + month_days {
+    is_visited(days, place, later) == is_visited(days, place, later + start)
+  }
+}
+
+proof fn visits_keep_coming(
+  days: [Route],
+  place: Place,
+  frequency: Frequency,
+  visit: Int,
+  today: Int,
+) {
+  require has_acceptable_gaps(days, place, frequency),
+    is_visited(days, place, visit),
+    visit <= today
+  claim is_visited_within(days, place, today, frequency.longest_gap)
+  decreases today - visit
+
+  gaps_repeat(days, place, frequency, visit)
+  prove every next in visit + 1..=today {
+    if is_visited(days, place, next) {
+      is_visited_within(days, place, today, frequency.longest_gap)
+    }
+  } by {
+    visits_keep_coming(days, place, frequency, next, today)
+  }
 }
 
 pub type Breach =
