@@ -1,0 +1,55 @@
+// These tests call the real Python, except where `answer_next` gives its answer.
+import ./helpers { calendar_of, practice_of, site }
+
+test "each site gets the emptiest days, wherever it is" {
+  practice = practice_of([site(:monthly, 52), site(:weekly, 50), site(:twice_monthly, 51)])
+  expect old_calendar(practice) == calendar_of([[2], [0, 7, 14, 21], [1, 15]])
+}
+
+test "the old planner keeps days off free" {
+  practice = practice_of([site(:weekly, 5), site(:monthly, 5)], workdays: [:sun])
+  expect old_calendar(practice) == calendar_of([[6, 13, 20, 27], [6]])
+}
+
+test "a quarantined site is last, even if it's on the way" {
+  practice =
+    practice_of([site(:weekly, 10, quarantined: true), site(:weekly, 20), site(:weekly, 30)])
+  expect order_day(practice, [0, 2, 1]) == [1, 2, 0]
+}
+
+test "a drive that crosses itself is untangled" {
+  // Going to the nearest site each time gives 0, 1, 2, 3.
+  practice = practice_of([
+    site(:weekly, 10),
+    site(:weekly, 20, 5),
+    site(:weekly, 20, -10),
+    site(:weekly, 60),
+  ])
+  expect order_day(practice, [0, 1, 2, 3]) == [0, 1, 3, 2]
+}
+
+test "any day keeps its stops, with the quarantined ones last" (ponds: List<(i8, i8, Bool)>) {
+  practice = practice_of(ponds.map(((east, north, is_sick)) => site(:weekly, east, north, is_sick)))
+  stops = List.filled_by(ponds.size, at => Place(at))
+  route = order_day(practice, stops)
+  expect route.sorted() == stops
+  expect route.map(stop => ponds[stop].2).is_sorted()
+  expect order_day(practice, stops.reversed()) == route
+}
+
+test "an order that drops, repeats or invents a stop is refused" {
+  practice = practice_of([site(:weekly, 1), site(:weekly, 2)])
+  orders: List<List<Int>> = [[0], [0, 0], [0, 2], [-1, 0], [0, 1, 1]]
+  OldPlanner.order_day.answer_next(orders[each(0..5)])
+  expect order_day(practice, [0, 1]) fails WrongAnswer.changed_stops
+}
+
+test "a calendar of the wrong length, or with an unknown site, is refused" {
+  practice = practice_of([site(:monthly, 1)])
+  OldPlanner.choose_days.answer_next([[0]])
+  expect old_calendar(practice) fails WrongAnswer.not_a_month
+
+  stops: List<Int> = [each(-1, 1)]
+  OldPlanner.choose_days.answer_next(List.filled(month_days, stops))
+  expect old_calendar(practice) fails WrongAnswer.unknown_site
+}
