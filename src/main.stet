@@ -1,9 +1,13 @@
 // fish-vet PRACTICE
 import cli
+import glue
 import io
 import json
 import system
+import ./calendar { Calendar }
+import ./old_planner { WrongAnswer }
 import ./practice { Practice, RepeatedName }
+import ./report
 
 // Chooses a fish vet's repeating visit days, so that neighbors share trips.
 data Options {
@@ -15,6 +19,7 @@ Options is cli.Cli { practice as "PRACTICE" }
 data Failure { exit_code: u8, message: Text }
 
 const bad_input: u8 = 2
+const planner_failed: u8 = 3
 const output_lost: u8 = 4
 
 fn read_practice(file: cli.File) -> Practice {
@@ -29,10 +34,21 @@ fn read_practice(file: cli.File) -> Practice {
   }
 }
 
+fn make_calendar(practice: Practice) -> Calendar {
+  old_planner.old_calendar(practice) catch e {
+    reason = match e {
+      glue.LibraryError(error) => error.message
+      WrongAnswer(answer) => "{answer.message}"
+    }
+
+    fail Failure { exit_code: planner_failed, message: "the old planner failed: {reason}" }
+  }
+}
+
 fn run(options: Options) {
   practice = read_practice(options.practice)
-  visits = practice.sites.sum(site => site.visits.visits)
-  io.write_stdout("Visits a month: {visits}\n") catch e {
+  text = report.calendar_table(practice, make_calendar(practice))
+  io.write_stdout(text) catch e {
     fail Failure { exit_code: output_lost, message: "the output is incomplete: {e}" }
   }
 }

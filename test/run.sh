@@ -9,7 +9,7 @@ cat > practice.json <<'END'
 ]}
 END
 "$PROGRAM" practice.json > out
-grep -qx 'Visits a month: 8' out
+test "$(grep -c 'Far Lake' out)" = 4
 
 code=0
 "$PROGRAM" missing.json 2> err || code=$?

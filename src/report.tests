@@ -1,0 +1,13 @@
+import ./helpers { calendar_of, practice_of, site }
+
+expect [hours(0), hours(65), hours(6000)] == ["0h 00m", "1h 05m", "100h 00m"]
+
+test "each day with visits has a line" {
+  practice = practice_of([site(:monthly, 300), site(:twice_monthly, 10, quarantined: true)])
+  expect calendar_table(practice, calendar_of([[7], [7, 21]])) == """
+    Day         Driving   Length  Visits in order ([Q] is quarantined)
+    Week 2 Mon  10h 00m  11h 00m  Pond 0 > Pond 1 [Q]
+    Week 4 Mon   0h 20m   0h 50m  Pond 1 [Q]
+
+    """
+}
