@@ -1,0 +1,90 @@
+// A calendar that's being changed, a whole visit pattern at a time. Its routes are quick estimates,
+// until the search replaces them with the old planner's.
+import random { Rng }
+import ./calendar { Calendar, Route, day_length }
+import ./month { Day, month_days }
+import ./patterns { Pattern }
+import ./practice { Place, Practice }
+
+// In minutes. Overtime is compared first, so no saving in driving makes up for any of it.
+pub data Cost { overtime: Int = 0, driving: Int = 0 }
+pub Cost is Ordered
+
+fn Cost.plus(self, other: Cost) -> Cost {
+  Cost { overtime: @overtime + other.overtime, driving: @driving + other.driving }
+}
+
+fn overtime(practice: Practice, length: Int) -> Int { max(length - practice.day_minutes, 0) }
+
+pub type Draft { pub readonly days: Calendar }
+
+pub fn Draft.new(take days: Calendar) -> Draft { Draft { days } }
+
+pub fn Draft.cost(self, practice: Practice) -> Cost {
+  Cost {
+    overtime: @days.sum(route => overtime(practice, day_length(practice, route))),
+    driving: calendar.driving(practice, @days),
+  }
+}
+
+// A day is listed once for each visit on it.
+pub fn Draft.pattern_of(self, place: Place) -> Pattern {
+  var pattern = Pattern()
+  for day in 0..month_days {
+    for stop in @days[day] {
+      if stop == place { pattern.push(day) }
+    }
+  }
+
+  pattern
+}
+
+pub fn Draft.set_route(edit self, day: Day, take route: Route) { @days[day] = route }
+
+// Takes all of a site's visits off the calendar.
+pub fn Draft.remove(edit self, place: Place) {
+  for day in 0..month_days { @days[day].retain(stop => stop != place) }
+}
+
+// Gives a site the pattern that adds the least cost. Ties are settled by chance.
+pub fn Draft.add(edit self, practice: Practice, place: Place, choices: [Pattern], edit rng: Rng) {
+  require not choices.is_empty()
+
+  detours = @days.map(route => shortest_detour(practice, route, place))
+  costs = choices.map(pattern => {
+    var cost = Cost {}
+    for day in pattern { cost = cost.plus(detours[day].cost) }
+    cost
+  })
+
+  least = costs.min() else panic("there's a cost for each choice")
+  cheapest = List.filled_by(choices.size, at => at).filter(at => costs[at] == least)
+  for day in choices[cheapest[rng.below(cheapest.size)]] {
+    @days[day].insert(detours[day].position, place)
+  }
+}
+
+// Where a site would go in a day's route, and what it would add.
+data Detour { position: Size, cost: Cost }
+
+fn shortest_detour(practice: Practice, route: Route, place: Place) -> Detour {
+  site = practice.sites[place]
+  clean_stops = route.count(stop => not practice.sites[stop].quarantined)
+  (first, last) = if site.quarantined { (clean_stops, route.size) } else { (0, clean_stops) }
+
+  var position = first, driving = Int.max_value()
+  for at in first..=last {
+    before = if at == 0 { practice.home() } else { route[at - 1] }
+    after = if at == route.size { practice.home() } else { route[at] }
+    added: Int =
+      practice.drive(before, place) + practice.drive(place, after) - practice.drive(before, after)
+    if added < driving {
+      position = at
+      driving = added
+    }
+  }
+
+  length = day_length(practice, route)
+  added_overtime = overtime(practice, length + driving + site.minutes) - overtime(practice, length)
+  Detour { position, cost: Cost { overtime: added_overtime, driving } }
+}
