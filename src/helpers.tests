@@ -40,3 +40,10 @@ pub fn calendar_of(days_by_site: [List<Day>]) -> Calendar {
 
   routes
 }
+
+// A generated site, up to three hours from home.
+pub data Pond { visits: Frequency, east: i8, north: i8, quarantined: Bool }
+
+pub fn sites_of(ponds: [Pond]) -> List<Site> {
+  ponds.map(pond => site(pond.visits, pond.east, pond.north, pond.quarantined))
+}

@@ -1,0 +1,93 @@
+import ./helpers { Pond, calendar_of, practice_of, site, sites_of }
+import ./month { Day }
+import ./rules
+
+const small_effort = 60_000
+
+fn improved(practice: Practice, effort: Int = small_effort) -> Calendar {
+  improve(practice, old_planner.old_calendar(practice), effort)
+}
+
+test "distant neighbors fall together" {
+  practice = practice_of([
+    site(:weekly, 90),
+    site(:weekly, -90),
+    site(:twice_monthly, 91, quarantined: true),
+    site(:twice_monthly, -91),
+    site(:monthly, 92),
+    site(:monthly, -92),
+  ])
+  days = improved(practice)
+  expect rules.find_breach(practice, days) is none
+  expect calendar.driving(practice, days) == 2 * (180 + 180 + 182 + 184)
+}
+
+test "neighbors move together, where moving any one of them would save nothing" {
+  practice = practice_of(List.filled(6, site(:monthly, 100)))
+  old_days = calendar_of([[0], [0], [0], [9], [9], [9]])
+  expect calendar.driving(practice, improve(practice, old_days, small_effort)) == 200
+}
+
+test "an old calendar with a bad gap, a missing visit or a day off is mended" {
+  practice = practice_of([site(:weekly, 50), site(:twice_monthly, 50), site(:monthly, 50)])
+  old_days = calendar_of([[0, 8, 16, 24], [0], [5]])
+  expect rules.find_breach(practice, improve(practice, old_days, effort: 0)) is none
+}
+
+test "days that are too long are shortened, even if that takes more driving" {
+  practice = practice_of(List.filled(4, site(:monthly, 100)), day_minutes: 260)
+  days = improve(practice, calendar_of([[0], [0], [0], [0]]), small_effort)
+  expect rules.find_breach(practice, days) is none
+  expect calendar.driving(practice, days) == 400
+}
+
+test "a month with no minute to spare is filled" {
+  // Each of the 8 working days has to take four sites on the same side of home.
+  sites =
+    List.filled_by(16, at => site(:twice_monthly, if at % 4 == 0 or at > 10 { 50 } else { -50 }))
+  practice = practice_of(sites, day_minutes: 220, workdays: [:mon, :thu])
+  expect rules.find_breach(practice, old_planner.old_calendar(practice)) is some(:long_day(_))
+  expect rules.find_breach(practice, improved(practice)) is none
+}
+
+test "a practice with no sites has an empty calendar" {
+  expect improved(practice_of([])) == calendar.empty()
+}
+
+type FewPonds = List<Pond> where it.size <= 10
+
+test "the search keeps the rules and the old ordering, and adds no driving" (ponds: FewPonds) {
+  practice = practice_of(sites_of(ponds), day_minutes: 900)
+  old_days = old_planner.old_calendar(practice)
+  days = improve(practice, old_days, effort: 3000)
+  expect rules.find_breach(practice, days) is none
+  for route in days { expect route == old_planner.order_day(practice, route) }
+  if rules.find_breach(practice, old_days) is none {
+    expect calendar.driving(practice, days) <= calendar.driving(practice, old_days)
+  }
+}
+
+// Tries every way to give the remaining sites their patterns.
+fn least_driving(practice: Practice, chosen: List<List<Day>>) -> Int? {
+  next = practice.sites.get(chosen.size) else {
+    days: Calendar = calendar_of(chosen).map(stops => old_planner.order_day(practice, stops))
+    if rules.find_breach(practice, days) is not none { return none }
+    return calendar.driving(practice, days)
+  }
+
+  choices = patterns.acceptable(practice, next.visits)
+  choices.filter_map(pattern => least_driving(practice, chosen + [pattern])).min()
+}
+
+test "on small practices, it finds the least driving of any valid calendar" {
+  var rng = random.new(each(0..12))
+  frequencies: List<Frequency> = [:weekly, :twice_monthly, :twice_monthly, :monthly]
+  sites = frequencies.map(visits => {
+    site(visits, rng.between(-90, 90), rng.between(-90, 90), rng.chance(0.3))
+  })
+
+  practice = practice_of(sites, day_minutes: 360, workdays: [:mon, :wed])
+  days = improved(practice)
+  expect rules.find_breach(practice, days) is none
+  expect calendar.driving(practice, days) == least_driving(practice, [])
+}
