@@ -1,23 +1,28 @@
-// fish-vet PRACTICE
+// fish-vet [--effort N] PRACTICE
 import cli
 import glue
 import io
 import json
 import system
-import ./calendar { Calendar }
 import ./old_planner { WrongAnswer }
+import ./plan { NoValidCalendar, Plan }
 import ./practice { Practice, RepeatedName }
 import ./report
+import ./search
+
+type Effort = Int where 1 <= it <= 1000
 
 // Chooses a fish vet's repeating visit days, so that neighbors share trips.
 data Options {
   practice: cli.File,  // a JSON file with the sites and the working week
+  effort: Effort = 1,  // search N times as long
 }
 
-Options is cli.Cli { practice as "PRACTICE" }
+Options is cli.Cli { practice as "PRACTICE", effort as "--effort N" }
 
 data Failure { exit_code: u8, message: Text }
 
+const no_calendar: u8 = 1
 const bad_input: u8 = 2
 const planner_failed: u8 = 3
 const output_lost: u8 = 4
@@ -34,20 +39,36 @@ fn read_practice(file: cli.File) -> Practice {
   }
 }
 
-fn make_calendar(practice: Practice) -> Calendar {
-  old_planner.old_calendar(practice) catch e {
-    reason = match e {
-      glue.LibraryError(error) => error.message
-      WrongAnswer(answer) => "{answer.message}"
-    }
+fn planner_failure(reason: Str) -> Failure {
+  Failure { exit_code: planner_failed, message: "the old planner failed: {reason}" }
+}
 
-    fail Failure { exit_code: planner_failed, message: "the old planner failed: {reason}" }
+// The search only knowingly breaks the limit on a day's length. Any other breach is a fault.
+fn search_failure(practice: Practice, best: NoValidCalendar) -> Failure {
+  reason = report.breach_text(practice, best.days, best.breach)
+  if best.breach is not :long_day(_) {
+    return Failure { exit_code: planner_failed, message: "the calendar failed its check: {reason}" }
+  }
+
+  Failure {
+    exit_code: no_calendar,
+    message: "found no calendar that fits the working day. In the best one, {reason}",
+  }
+}
+
+fn make_plan(practice: Practice, effort: Effort) -> Plan {
+  Plan(practice, effort * search.usual_effort) catch e {
+    fail match e {
+      glue.LibraryError(error) => planner_failure(error.message)
+      WrongAnswer(answer) => planner_failure(answer.message)
+      NoValidCalendar(best) => search_failure(practice, best)
+    }
   }
 }
 
 fn run(options: Options) {
   practice = read_practice(options.practice)
-  text = report.calendar_table(practice, make_calendar(practice))
+  text = report.plan_text(make_plan(practice, options.effort))
   io.write_stdout(text) catch e {
     fail Failure { exit_code: output_lost, message: "the output is incomplete: {e}" }
   }

@@ -24,19 +24,56 @@ fn run_on(source: Str) -> u8 {
   main()
 }
 
-test "the calendar is printed" {
+test "the new calendar is printed, and compared with the old" {
   expect run_on(valley) == 0
   expect Stdout.out == """
     Day         Driving  Length  Visits in order ([Q] is quarantined)
-    Week 1 Tue   0h 24m  0h 54m  Mill Pond
-    Week 1 Thu   3h 44m  4h 44m  Far Hatchery [Q]
-    Week 2 Tue   0h 24m  0h 54m  Mill Pond
-    Week 2 Thu   4h 06m  4h 51m  Far Lake
-    Week 3 Tue   0h 24m  0h 54m  Mill Pond
-    Week 3 Thu   3h 44m  4h 44m  Far Hatchery [Q]
-    Week 4 Tue   0h 24m  0h 54m  Mill Pond
+    Week 1 Thu   0h 24m  0h 54m  Mill Pond
+    Week 2 Thu   4h 07m  5h 37m  Mill Pond > Far Hatchery [Q]
+    Week 3 Thu   0h 24m  0h 54m  Mill Pond
+    Week 4 Thu   4h 30m  6h 45m  Mill Pond > Far Lake > Far Hatchery [Q]
+
+    Old driving  13h 10m  on 7 days
+    New driving   9h 25m  on 4 days
+    Saved         3h 45m  (28%)
 
     """
+}
+
+test "the old calendar is kept if no two sites can share a day" {
+  expect run_on(valley.replace("480", "300")) == 0
+  expect Stdout.out.ends_with("""
+    Old driving  13h 10m  on 7 days
+    New driving  13h 10m  on 7 days
+    Saved         0h 00m
+    No better calendar was found, so this is the old one.
+
+    """)
+}
+
+test "an old calendar that isn't valid is named as such, and may have less driving" {
+  days: List<List<Int>> = List.filled(28, List<Int>())
+  OldPlanner.choose_days.answer_next(days)
+  expect run_on(valley) == 0
+  expect Stdout.out.ends_with("""
+    Old driving  0h 00m  on 0 days
+    New driving  9h 25m  on 4 days
+    Added        9h 25m
+    The old calendar isn't valid: Mill Pond has the wrong number of visits.
+
+    """)
+}
+
+test "a site that can't be seen within a working day is named" {
+  expect run_on(valley.replace("480", "290")) == 1 and Stdout.out == ""
+  [line] = Log.lines else panic("expected one message")
+  expect line.starts_with("fish-vet: found no calendar that fits the working day. In the best one,")
+  expect line.ends_with("is 0h 01m too long, with Far Lake")
+}
+
+test "an effort that's out of range is refused" {
+  Env.arguments = ["--effort", each("0", "1001"), "practice.json"]
+  expect main() == 2 and Log.lines.any(line => line.contains("--effort"))
 }
 
 test "a missing file is reported" {

@@ -11,3 +11,7 @@ test "each day with visits has a line" {
 
     """
 }
+
+expect difference_row(300, 100) == ["Saved", "3h 20m", "(66%)"]
+expect difference_row(0, 0) == ["Saved", "0h 00m"]
+expect difference_row(100, 130) == ["Added", "0h 30m"]

@@ -28,7 +28,7 @@ type Search {
 
 // Returns the best calendar that it finds, starting from the old one. Every site gets an acceptable
 // pattern, and every day is in the old planner's order, but some days may still be too long.
-pub fn improve(practice: Practice, old_days: Calendar, effort: Int = usual_effort) -> Calendar {
+pub fn improve(practice: Practice, old_days: Calendar, effort: Int) -> Calendar {
   var search = Search {
     practice,
     choices: Frequency.all.map(frequency => patterns.acceptable(practice, frequency)),

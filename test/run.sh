@@ -9,9 +9,17 @@ cat > practice.json <<'END'
 ]}
 END
 "$PROGRAM" practice.json > out
-test "$(grep -c 'Far Lake' out)" = 4
+test "$(grep -c 'Far Lake > Far Hatchery' out)" = 4
+
+# The same file always gives the same calendar.
+"$PROGRAM" practice.json | cmp - out
 
 code=0
 "$PROGRAM" missing.json 2> err || code=$?
 test "$code" = 2
 grep -q 'no such file or folder' err
+
+code=0
+"$PROGRAM" practice.json > /dev/full 2> err || code=$?
+test "$code" = 4
+grep -q 'the output is incomplete' err
