@@ -53,3 +53,11 @@ test "a calendar of the wrong length, or with an unknown site, is refused" {
   OldPlanner.choose_days.answer_next(List.filled(month_days, stops))
   expect old_calendar(practice) fails WrongAnswer.unknown_site
 }
+
+test "an exception in Python is a failure, and not a panic" {
+  no_workdays = List.filled(month_days, false)
+  expect OldPlanner.choose_days(
+    [Demand { visits: 1, minutes: 30 }],
+    no_workdays,
+  ) fails glue.LibraryError { .. }
+}

@@ -29,7 +29,7 @@ pub spec fn is_visited_within(days: [Route], place: Place, today: Int, wait: Int
   any later in today + 1..=today + wait { is_visited(days, place, later) }
 }
 
-// **No clean site follows a quarantined one.**
+// **No clean site follows a quarantined one.** Every stop has to be one of the practice's sites.
 pub spec fn has_quarantined_last(practice: Practice, route: [Place]) -> Bool {
   every later, stop in route {
     stop < practice.sites.size and every earlier in route[..later] {
