@@ -18,3 +18,15 @@
 3. I never go from a quarantined site to a clean one on the same day.
 4. I never work on a day off, or for longer than my working day.
 5. If the old calendar keeps rules 1 to 4, the new one never has more driving.
+
+## Other rules
+- The same file and effort always give the same calendar.
+- Each drive is rounded up to a whole minute. Nothing is added for disinfecting or for breaks.
+- Only driving is minimized. Work isn't spread evenly, so some days are full and others free, and a
+  site's weekday may change from visit to visit.
+- A day's order is always the old planner's, even where a shorter one exists.
+- The old planner takes the most often seen sites first. Its emptiest day is the one with the fewest
+  minutes of visits, in each week, fortnight or month.
+- When the old calendar isn't valid, the comparison says why, and shows any driving that was added.
+- A file is refused if it has an unknown field, or two sites whose names differ only in case or in
+  spaces at the ends.
