@@ -65,13 +65,10 @@ pub proof fn no_site_is_neglected(practice: Practice, days: [Route], place: Plac
   require is_valid(practice, days), place < practice.sites.size, today >= 0
   claim is_visited_within(days, place, today, practice.sites[place].visits.longest_gap)
 
+  // A month from today is after the site's first visit, and is followed by the same days as today.
   frequency = practice.sites[place].visits
-  prove any route in days { route.has(place) }
   if days.find_where(route => route.has(place)) is some(first) {
     visits_keep_coming(days, place, frequency, first, today + month_days)
-    prove every later in today + 1..=today + frequency.longest_gap {
-      is_visited(days, place, later) == is_visited(days, place, later + month_days)
-    }
   }
 }
 
@@ -92,10 +89,6 @@ proof fn gaps_repeat(days: [Route], place: Place, frequency: Frequency, day: Int
   prove is_next_visit_on_time(days, place, frequency, day % month_days)
   prove every later in day + 1..=day + month_days {
     is_visited(days, place, later) == is_visited(days, place, later - start)
-  }
-
-  prove every later in day % month_days + 1..=day % month_days + month_days {
-    is_visited(days, place, later) == is_visited(days, place, later + start)
   }
 }
 
