@@ -23,7 +23,7 @@
 - The same file and effort always give the same calendar.
 - Each drive is rounded up to a whole minute. Nothing is added for disinfecting or for breaks.
 - Only driving is minimized. Work isn't spread evenly, so some days are full and others free, and a
-  site's weekday may change from visit to visit.
+  site's weekday may change from visit to visit, though the search favors a steady one in a tie.
 - A day's order is always the old planner's, even where a shorter one exists.
 - The old planner takes the most often seen sites first. Its emptiest day is the one with the fewest
   minutes of visits, in each week, fortnight or month.

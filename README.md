@@ -13,9 +13,9 @@ Building needs Python 3.11 or later and a C compiler. Keep main.foreign beside t
 
 ```text
 Day         Driving  Length  Visits in order ([Q] is quarantined)
-Week 1 Thu   3h 15m  7h 30m  Willow Golf Ponds > Sumac Park Pond > Larch Bog Ponds > …
+Week 1 Thu   4h 41m  7h 41m  Heron Marsh Ponds > Kettle Lake Walleye > Nygaard Minnows > …
 …
-Week 2 Thu   2h 29m  5h 59m  Yarrow Bluegill > … > Juniper Tilapia > Iverson Bait Farm [Q]
+Week 4 Wed   2h 29m  5h 59m  Yarrow Bluegill > … > Juniper Tilapia > Iverson Bait Farm [Q]
 …
 
 Old driving  64h 58m  on 20 days

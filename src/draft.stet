@@ -46,7 +46,8 @@ pub fn Draft.remove(edit self, place: Place) {
   for day in 0..month_days { @days[day].retain(stop => stop != place) }
 }
 
-// Gives a site the pattern that adds the least cost. Ties are settled by chance.
+// Gives a site the pattern that adds the least cost. A tie goes to one that stays on the same
+// weekday, and is then settled by chance.
 pub fn Draft.add(edit self, practice: Practice, place: Place, choices: [Pattern], edit rng: Rng) {
   require not choices.is_empty()
 
@@ -54,7 +55,7 @@ pub fn Draft.add(edit self, practice: Practice, place: Place, choices: [Pattern]
   costs = choices.map(pattern => {
     var cost = Cost {}
     for day in pattern { cost = cost.plus(detours[day].cost) }
-    cost
+    (cost, pattern.any(day => day % 7 != pattern[0] % 7))
   })
 
   least = costs.min() else panic("there's a cost for each choice")

@@ -16,6 +16,11 @@ test "a site joins its neighbor's trips" {
   expect draft.cost(practice) == Cost { driving: 2 * 190 + 2 * 180 }
 }
 
+test "a site stays on one weekday when changing it would save nothing" {
+  practice = practice_of([site(:monthly, 90), site(:weekly, 95)])
+  expect with_last_site(practice, [[9]]).pattern_of(1) == [2, 9, 16, 23]
+}
+
 test "a site makes its own trip if its neighbor's day is full" {
   practice = practice_of([site(:monthly, 90), site(:monthly, 95)], day_minutes: 249)
   expect with_last_site(practice, [[3]]).cost(practice) == Cost { driving: 180 + 190 }
