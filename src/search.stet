@@ -66,9 +66,14 @@ fn Search.best_from(edit self, start: Draft, effort: Int) -> Draft {
     all_sites(@practice).sum(place => 2 * Int(@practice.drive(home, place))) / @practice.sites.size
 
   while @effort_spent < effort {
-    // A round may add some driving, to get out of a dead end, but less as the effort runs out.
+    // To get out of a dead end, a round may add some driving, but less as the effort runs out. It
+    // may add overtime too, until a calendar is found that has none.
     allowance = @rng.between(0, average_trip * (effort - @effort_spent) / effort)
-    limit = Cost { ..current_cost, driving: current_cost.driving + allowance }
+    limit = Cost {
+      overtime: if best_cost.overtime == 0 { 0 } else { current_cost.overtime + allowance },
+      driving: current_cost.driving + allowance,
+    }
+
     @effort_spent += effort_per_round
 
     var draft = current

@@ -91,3 +91,14 @@ test "on small practices, it finds the least driving of any valid calendar" {
   expect rules.find_breach(practice, days) is none
   expect calendar.driving(practice, days) == least_driving(practice, [])
 }
+
+// A search that never lets overtime grow gets stuck on these.
+test "a very full month is fitted" {
+  var rng = random.new(each(4, 10))
+  sites = List.filled_by(24, at => {
+    site(Frequency.all[at % 3], rng.between(-60, 60), rng.between(-60, 60))
+  })
+
+  practice = practice_of(sites, day_minutes: 430, workdays: [:mon, :tue])
+  expect rules.find_breach(practice, improved(practice, effort: 1_000_000)) is none
+}
