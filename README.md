@@ -23,7 +23,7 @@ New driving  29h 15m  on 8 days
 Saved        35h 43m  (54%)
 ```
 
-The 25 sites of the sample take about a second, and 300 take under ten. The search may miss the best
+The 25 sites of the sample take about a second, and 300 take about ten. The search may miss the best
 calendar, or on a very full month any that fits. `--effort 10` searches ten times as long.
 
 It exits with 1 if it finds no calendar that fits the working day, 2 for a bad file or option, 3 if
