@@ -34,12 +34,35 @@ pub type Practice {
   pub readonly sites: List<Site>,
   pub readonly workdays: Workdays,
   pub readonly day_minutes: Minutes,
+  pub readonly home_at: Point,
+  pub readonly speed_kmh: Speed,
   drives: List<List<u32>>,  // the minutes from each place to each other one
+}
+  // **The table has every pair of places, each with its own drive.**
+  claim @drives.size == @sites.size + 1 and every row in @drives { row.size == @sites.size + 1 }
+  claim every from, row in @drives {
+    every to, minutes in row {
+      minutes == roads.drive_minutes(@point_of(from), @point_of(to), @speed_kmh)
+    }
+  }
+
+spec fn Practice.point_of(self, place: Place) -> Point {
+  if place < @sites.size { @sites[place].at } else { @home_at }
 }
 
 pub data RepeatedName { name: Text }
 
+pub spec fn Practice.is_described_by(self, description: Description) -> Bool {
+  identical(@sites, description.sites)
+    and identical(@home_at, description.home)
+    and @speed_kmh == description.speed_kmh
+    and @workdays == description.workdays
+    and @day_minutes == description.day_minutes
+}
+
 pub fn Practice.new(description: Description) -> Practice {
+  claim if succeeds { result.is_described_by(description) }
+
   var names = Set<Text>()
   for site in description.sites {
     if not names.add(unicode.name_key(site.name)) { fail RepeatedName { name: site.name } }
@@ -53,26 +76,40 @@ pub fn Practice.new(description: Description) -> Practice {
     sites: description.sites,
     workdays: description.workdays,
     day_minutes: description.day_minutes,
+    home_at: description.home,
+    speed_kmh: speed,
     drives: points.map(from => points.map(to => roads.drive_minutes(from, to, speed))),
   }
 }
 
 // An unknown field is refused, or a misspelled "quarantined" would make its site a clean one.
 pub fn Practice.parse(source: [u8]) -> Practice {
+  claim if succeeds {
+    any json.decode_strict<Description>(text) returned description {
+      text == source and result.is_described_by(description)
+    }
+  }
+
   Practice(json.decode_strict<Description>(source))
 }
 
-pub fn Practice.home(self) -> Place { @sites.size }
+pub fn Practice.home(self) -> Place {
+  claim result == @sites.size and identical(@point_of(result), @home_at)
+
+  @sites.size
+}
 
 pub fn Practice.drive(self, from: Place, to: Place) -> u32 {
   claim result == @exact_drive(from, to)
+  claim result == roads.drive_minutes(@point_of(from), @point_of(to), @speed_kmh)
 
   @drives[from][to]
 }
 
-// A claim needs a value even for a place that doesn't exist, where the code would panic.
+// A claim needs a value even for a place that doesn't exist, where the code would panic. A valid
+// calendar has no such place.
 pub spec fn Practice.exact_drive(self, from: Place, to: Place) -> Int {
-  if from < @drives.size and to < @drives[from].size { @drives[from][to] } else { 0 }
+  if from <= @sites.size and to <= @sites.size { @drives[from][to] } else { 0 }
 }
 
 pub spec fn Practice.exact_visit(self, stop: Place) -> Int {

@@ -15,6 +15,14 @@ test "a file gives the sites and the drives between them" {
   expect practice.drive(1, practice.home()) == 334
 }
 
+test "the drives start from the file's home, at the file's speed" {
+  moved = two_sites.replace(`"lon": 0}, "speed_kmh": 60`, `"lon": 4}, "speed_kmh": 30`)
+  practice = Practice.parse(moved)
+  places: List<Place> = [0, 1, practice.home()]
+  expect places.map(from => places.map(to => practice.drive(from, to)))
+    == [[0, 445, 668], [445, 0, 223], [668, 223, 0]]
+}
+
 test "the vet works from Monday to Friday unless the file says otherwise" {
   usual = Practice.parse(two_sites)
   expect usual.works_on(0) and usual.works_on(25) and not usual.works_on(26)
