@@ -17,7 +17,11 @@ pub table Weekday | title: Str {
 
 pub Weekday is Json
 
-pub fn weekday(day: Day) -> Weekday { Weekday.all[day % 7] }
+pub fn weekday(day: Day) -> Weekday {
+  claim Int(result) == day % 7
+
+  Weekday.all[day % 7]
+}
 
 // How often a site is seen. A gap is the number of days from one visit to the next.
 pub table Frequency | visits: Int | shortest_gap: Int | longest_gap: Int {

@@ -116,4 +116,8 @@ pub spec fn Practice.exact_visit(self, stop: Place) -> Int {
   if stop < @sites.size { @sites[stop].minutes } else { 0 }
 }
 
-pub fn Practice.works_on(self, day: Day) -> Bool { @workdays.has(weekday(day)) }
+pub fn Practice.works_on(self, day: Day) -> Bool {
+  claim result == any workday in @workdays { Int(workday) == day % 7 }
+
+  @workdays.has(weekday(day))
+}

@@ -31,6 +31,14 @@ test "the vet works from Monday to Friday unless the file says otherwise" {
   expect not weekends.works_on(0) and weekends.works_on(26)
 }
 
+test "each weekday's name in the file gives that day of every week" {
+  first = each(0..7)
+  name = ["mon", "tue", "wed", "thu", "fri", "sat", "sun"][first]
+  practice = Practice.parse(two_sites.replace(`"sites"`, "\"workdays\": [\"{name}\"], \"sites\""))
+  expect List.filled_by(28, day => day).filter(day => practice.works_on(day))
+    == [first, first + 7, first + 14, first + 21]
+}
+
 test "a misspelled quarantine is refused" {
   expect Practice.parse(two_sites.replace("quarantined", "quarantine")) fails json.Error { .. }
 }
