@@ -19,23 +19,96 @@ pub table WrongAnswer | message: Str {
   changed_stops       | "it changed a day's stops while ordering them"
 }
 
+// **The route is in the old planner's order.** It was given the true drives and quarantines of
+// these stops, and this is what it answered.
+pub spec fn is_in_old_order(practice: Practice, route: [Place]) -> Bool {
+  route.is_empty()
+    or any OldPlanner.order_day(minutes, quarantined) returned order {
+      describes_stops(practice, route.sorted(), minutes, quarantined)
+        and is_arranged(route.sorted(), order, route)
+    }
+}
+
+spec fn describes_stops(
+  practice: Practice,
+  stops: [Place],
+  minutes: [List<u32>],
+  quarantined: [Bool],
+) -> Bool {
+  places = stops + [practice.home()]
+  quarantined.size == stops.size
+    and (every at, stop in stops {
+      stop < practice.sites.size and quarantined[at] == practice.sites[stop].quarantined
+    })
+    and minutes.size == places.size
+    and every from, row in minutes {
+      row.size == places.size
+        and every to, drive in row { drive == practice.exact_drive(places[from], places[to]) }
+    }
+}
+
+spec fn is_arranged(stops: [Place], order: [Int], route: [Place]) -> Bool {
+  order.size == route.size
+    and every at, position in order { 0 <= position < stops.size and route[at] == stops[position] }
+}
+
+// **The calendar is the one that the old planner made** for this practice.
+pub spec fn is_old_calendar(practice: Practice, days: [Route]) -> Bool {
+  (any OldPlanner.choose_days(demands, workdays) returned chosen {
+    describes_month(practice, demands, workdays) and has_same_stops(days, chosen)
+  }) and every route in days { is_in_old_order(practice, route) }
+}
+
+spec fn describes_month(practice: Practice, demands: [Demand], workdays: [Bool]) -> Bool {
+  demands.size == practice.sites.size
+    and (every place, site in practice.sites {
+      demands[place].visits == site.visits.visits and demands[place].minutes == site.minutes
+    })
+    and workdays.size == month_days
+    and every day in 0..month_days { workdays[day] == practice.works_on(day) }
+}
+
+spec fn has_same_stops(days: [Route], chosen: [List<Int>]) -> Bool {
+  days.size == chosen.size
+    and every day, route in days { is_permutation(route.map(stop => Int(stop)), chosen[day]) }
+}
+
 // Puts one day's stops in driving order. They're sorted first, so that the same stops get the same
 // drive in the old calendar and the new one.
 pub fn order_day(practice: Practice, stops: [Place]) -> Route {
+  claim if succeeds { is_permutation(result, stops) }
+  claim if succeeds { is_in_old_order(practice, result) }
+
   if stops.is_empty() { return [] }
   sorted = stops.sorted()
   places = sorted + [practice.home()]
-  order = OldPlanner.order_day(
-    places.map(from => places.map(to => practice.drive(from, to))),
-    sorted.map(stop => practice.sites[stop].quarantined),
-  )
+  minutes = places.map(from => places.map(to => practice.drive(from, to)))
+  quarantined = sorted.map(stop => practice.sites[stop].quarantined)
+  prove describes_stops(practice, sorted, minutes, quarantined)
+  order = OldPlanner.order_day(minutes, quarantined)
 
-  if order.sorted() != List.filled_by(sorted.size, at => at) { fail WrongAnswer.changed_stops }
-  order.map(at => sorted[at])
+  positions = List.filled_by(sorted.size, at => at)
+  if order.sorted() != positions { fail WrongAnswer.changed_stops }
+  route = order.map(at => sorted[at])
+  prove is_arranged(sorted, order, route)
+  proof keeps_stops(sorted, order, route)
+  prove route.sorted() == sorted
+  route
+}
+
+proof fn keeps_stops(stops: [Place], order: [Int], route: [Place]) {
+  require is_arranged(stops, order, route), is_permutation(order, range_list(0, stops.size))
+  claim is_permutation(route, stops)
+
+  permutation_map(order, range_list(0, stops.size), at => stops.get(at) else 0)
+  prove order.map(at => stops.get(at) else 0) == route
+  prove range_list(0, stops.size).map(at => stops.get(at) else 0) == stops
 }
 
 // Runs both of the old planner's stages. The calendar that it makes may not be valid.
 pub fn old_calendar(practice: Practice) -> Calendar {
+  claim if succeeds { is_old_calendar(practice, result) }
+
   days = OldPlanner.choose_days(
     practice.sites.map(site => Demand { visits: site.visits.visits, minutes: site.minutes }),
     List.filled_by(month_days, day => practice.works_on(day)),
@@ -44,8 +117,15 @@ pub fn old_calendar(practice: Practice) -> Calendar {
   if days.size != month_days { fail WrongAnswer.not_a_month }
   var routes = calendar.empty()
   for day, stops in days {
+    invariant has_same_stops(routes[..day], days[..day])
+    invariant every route in routes { is_in_old_order(practice, route) }
+
     if not stops.all(stop => 0 <= stop < practice.sites.size) { fail WrongAnswer.unknown_site }
-    routes[day] = order_day(practice, stops.map(stop => Place(stop)))
+    places = stops.map(stop => Place(stop))
+    routes[day] = order_day(practice, places)
+    proof permutation_map(routes[day], places, stop => Int(stop))
+    prove places.map(stop => Int(stop)) == stops
+    prove is_permutation(routes[day].map(stop => Int(stop)), stops)
   }
 
   routes

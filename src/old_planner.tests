@@ -1,9 +1,17 @@
 // These tests call the real Python, except where `answer_next` gives its answer.
 import ./helpers { calendar_of, practice_of, site }
+import ./practice { Site }
 
 test "each site gets the emptiest days, wherever it is" {
   practice = practice_of([site(:monthly, 52), site(:weekly, 50), site(:twice_monthly, 51)])
   expect old_calendar(practice) == calendar_of([[2], [0, 7, 14, 21], [1, 15]])
+}
+
+test "the emptiest day has the fewest minutes of visits, and not the fewest visits" {
+  long_visit = Site { ..site(:weekly, 5), minutes: 61 }
+  practice = practice_of([long_visit] + List.filled(3, site(:weekly, 6)), workdays: [:mon, :tue])
+  days = old_calendar(practice)
+  expect days[0] == [0] and days[1].sorted() == [1, 2, 3]
 }
 
 test "the old planner keeps days off free" {

@@ -1,7 +1,7 @@
 // The calendar that the vet is given. Nothing is proved about the search or the Python, so their
 // calendars are checked here, and the claims say that no Plan can skip the check.
 import ./calendar { Calendar, driving, exact_driving }
-import ./old_planner
+import ./old_planner { is_old_calendar }
 import ./practice { Practice }
 import ./rules { Breach, find_breach, is_valid }
 import ./search
@@ -23,6 +23,7 @@ pub data NoValidCalendar { days: Calendar, breach: Breach }
 
 pub fn Plan.new(practice: Practice, effort: Int) -> Plan {
   claim if succeeds { identical(result.practice, practice) }
+  claim if succeeds { is_old_calendar(practice, result.old_days) }
 
   old_days = old_planner.old_calendar(practice)
   Plan.choose(practice, old_days, search.improve(practice, old_days, effort))
