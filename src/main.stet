@@ -5,7 +5,7 @@ import io
 import json
 import system
 import ./old_planner { WrongAnswer }
-import ./plan { NoValidCalendar, Plan }
+import ./plan { NoValidCalendar, Plan, ReorderedDay }
 import ./practice { Practice, RepeatedName }
 import ./report
 import ./search
@@ -43,12 +43,14 @@ fn planner_failure(reason: Str) -> Failure {
   Failure { exit_code: planner_failed, message: "the old planner failed: {reason}" }
 }
 
+fn check_failure(reason: Str) -> Failure {
+  Failure { exit_code: planner_failed, message: "the calendar failed its check: {reason}" }
+}
+
 // The search only knowingly breaks the limit on a day's length. Any other breach is a fault.
 fn search_failure(practice: Practice, best: NoValidCalendar) -> Failure {
   reason = report.breach_text(practice, best.days, best.breach)
-  if best.breach is not :long_day(_) {
-    return Failure { exit_code: planner_failed, message: "the calendar failed its check: {reason}" }
-  }
+  if best.breach is not :long_day(_) { return check_failure(reason) }
 
   Failure {
     exit_code: no_calendar,
@@ -62,6 +64,9 @@ fn make_plan(practice: Practice, effort: Effort) -> Plan {
       glue.LibraryError(error) => planner_failure(error.message)
       WrongAnswer(answer) => planner_failure(answer.message)
       NoValidCalendar(best) => search_failure(practice, best)
+      ReorderedDay(reordered) => {
+        check_failure("{report.day_name(reordered.day)} isn't in the old planner's order")
+      }
     }
   }
 }

@@ -103,3 +103,26 @@ test "a wrong answer from the old planner is reported" {
   expect Log.lines
     == ["fish-vet: the old planner failed: it changed a day's stops while ordering them"]
 }
+
+// Two clean sites on the same road.
+const one_road = """
+  \{"home": \{"lat": 0, "lon": 0}, "speed_kmh": 60, "day_minutes": 480, "sites": [
+    \{"name": "Near", "at": \{"lat": 0, "lon": 0.5}, "visits": "monthly", "minutes": 30},
+    \{"name": "Far", "at": \{"lat": 0, "lon": 1}, "visits": "monthly", "minutes": 30}
+  ]}
+  """
+
+// Has the old planner put both sites on one day, and answer once with Far before Near.
+fn visit_far_first(day: Int) {
+  var days = List.filled(28, List<Int>())
+  days[day] = [0, 1]
+  OldPlanner.choose_days.answer_next(days)
+  OldPlanner.order_day.answer_next([1, 0])
+}
+
+test "a valid calendar isn't printed if the old planner would order one of its days differently" {
+  visit_far_first(day: 9)
+  expect run_on(one_road) == 3 and Stdout.out == ""
+  expect Log.lines
+    == ["fish-vet: the calendar failed its check: Week 2 Wed isn't in the old planner's order"]
+}

@@ -2,7 +2,7 @@
 // answers.
 import glue
 import ./calendar { Calendar, Route }
-import ./month { month_days }
+import ./month { Day, month_days }
 import ./practice { Place, Practice }
 
 pub data Demand { visits: Int, minutes: Int }
@@ -129,4 +129,19 @@ pub fn old_calendar(practice: Practice) -> Calendar {
   }
 
   routes
+}
+
+// Asks the old planner about each day again, and returns one that it would drive in another order.
+pub fn find_reordered_day(practice: Practice, days: Calendar) -> Day? {
+  claim if succeeds and result is none {
+    every route in days { is_in_old_order(practice, route) }
+  }
+
+  for day in 0..month_days {
+    invariant every route in days[..day] { is_in_old_order(practice, route) }
+
+    if order_day(practice, days[day]) != days[day] { return day }
+  }
+
+  none
 }

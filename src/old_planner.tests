@@ -45,6 +45,16 @@ test "any day keeps its stops, with the quarantined ones last" (ponds: List<(i8,
   expect order_day(practice, stops.reversed()) == route
 }
 
+test "a day in another order is found, even if its drive is no longer" {
+  practice = practice_of([site(:monthly, 20), site(:monthly, 10)])
+  day = Day(each(0..28))
+  var days = calendar.empty()
+  days[day] = [1, 0]
+  expect find_reordered_day(practice, days) is none
+  days[day] = [0, 1]
+  expect find_reordered_day(practice, days) == day
+}
+
 test "an order that drops, repeats or invents a stop is refused" {
   practice = practice_of([site(:weekly, 1), site(:weekly, 2)])
   orders: List<List<Int>> = [[0], [0, 0], [0, 2], [-1, 0], [0, 1, 1]]

@@ -1,7 +1,8 @@
 // The calendar that the vet is given. Nothing is proved about the search or the Python, so their
 // calendars are checked here, and the claims say that no Plan can skip the check.
 import ./calendar { Calendar, driving, exact_driving }
-import ./old_planner { is_old_calendar }
+import ./month { Day }
+import ./old_planner { is_in_old_order, is_old_calendar }
 import ./practice { Practice }
 import ./rules { Breach, find_breach, is_valid }
 import ./search
@@ -21,12 +22,22 @@ pub type Plan {
 // The search's best calendar, and a rule that it breaks.
 pub data NoValidCalendar { days: Calendar, breach: Breach }
 
+// A day of the chosen calendar that isn't in the old planner's order.
+pub data ReorderedDay { day: Day }
+
 pub fn Plan.new(practice: Practice, effort: Int) -> Plan {
   claim if succeeds { identical(result.practice, practice) }
   claim if succeeds { is_old_calendar(practice, result.old_days) }
 
+  // **The daily ordering is kept.**
+  claim if succeeds {
+    every route in result.days { is_in_old_order(practice, route) }
+  }
+
   old_days = old_planner.old_calendar(practice)
-  Plan.choose(practice, old_days, search.improve(practice, old_days, effort))
+  plan = Plan.choose(practice, old_days, search.improve(practice, old_days, effort))
+  if old_planner.find_reordered_day(practice, plan.days) is some(day) { fail ReorderedDay { day } }
+  plan
 }
 
 // A tie goes to the old calendar, so that nobody's days change for nothing.

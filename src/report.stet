@@ -9,7 +9,7 @@ import ./rules { Breach }
 
 fn hours(minutes: Int) -> Text { "{minutes / 60}h {(minutes % 60).zero_pad(2)}m" }
 
-fn day_name(day: Day) -> Text { "Week {day / 7 + 1} {weekday(day).title}" }
+pub fn day_name(day: Day) -> Text { "Week {day / 7 + 1} {weekday(day).title}" }
 
 fn stop_names(practice: Practice, route: Route) -> Text {
   names = route.map(stop => {
