@@ -1,17 +1,80 @@
 // Writes a plan as text, or says why there's none.
 import printf
 import unicode
-import ./calendar { Calendar, Route, day_length, driving, route_driving }
+import ./calendar {
+  Calendar, Route, day_length, driving, exact_day_length, exact_route_driving, route_driving,
+}
 import ./month { Day, month_days, weekday }
 import ./plan { Plan }
-import ./practice { Practice }
+import ./practice { Place, Practice }
 import ./rules { Breach }
 
-fn hours(minutes: Int) -> Text { "{minutes / 60}h {(minutes % 60).zero_pad(2)}m" }
+// What the vet should read. These are written apart from the code below, which is proved to match.
+spec fn spelled_time(minutes: Int) -> [u8] {
+  "{minutes / 60}h {minutes % 60 / 10}{minutes % 10}m".bytes
+}
 
-pub fn day_name(day: Day) -> Text { "Week {day / 7 + 1} {weekday(day).title}" }
+spec fn spelled_day(day: Int) -> [u8] {
+  name = match day % 7 {
+    0 => "Mon"
+    1 => "Tue"
+    2 => "Wed"
+    3 => "Thu"
+    4 => "Fri"
+    5 => "Sat"
+    else => "Sun"
+  }
+
+  "Week {day / 7 + 1} {name}".bytes
+}
+
+spec fn spelled_stop(practice: Practice, stop: Place) -> [u8] {
+  site = practice.sites.get(stop) else return []
+  site.name.bytes + if site.quarantined { " [Q]".bytes } else { [] }
+}
+
+spec fn spelled_route(practice: Practice, route: [Place]) -> [u8] {
+  last = route.last() else return []
+  if route.size == 1 { return spelled_stop(practice, last) }
+  spelled_route(practice, route[..route.size - 1]) + " > ".bytes + spelled_stop(practice, last)
+}
+
+spec fn shows_day(row: [Text], practice: Practice, day: Int, route: [Place]) -> Bool {
+  opaque
+  row.size == 4
+    and row[0].bytes == spelled_day(day)
+    and row[1].bytes == spelled_time(exact_route_driving(practice, route))
+    and row[2].bytes == spelled_time(exact_day_length(practice, route))
+    and row[3].bytes == spelled_route(practice, route)
+}
+
+spec fn days_with_visits(days: [Route], end: Int) -> [Int] {
+  range_list(0, end).filter(day => day < days.size and not days[day].is_empty())
+}
+
+// **Below the heading, each day with visits has a row,** in order, and there are no other rows.
+spec fn shows_calendar(rows: [List<Text>], practice: Practice, days: [Route]) -> Bool {
+  rows.size == 1 + days_with_visits(days, days.size).size
+    and every at, day in days_with_visits(days, days.size) {
+      shows_day(rows[1 + at], practice, day, days[day])
+    }
+}
+
+fn hours(minutes: Int) -> Text {
+  claim if minutes >= 0 { result.bytes == spelled_time(minutes) }
+
+  "{minutes / 60}h {(minutes % 60).zero_pad(2)}m"
+}
+
+pub fn day_name(day: Day) -> Text {
+  claim result.bytes == spelled_day(day)
+
+  "Week {day / 7 + 1} {weekday(day).title}"
+}
 
 fn stop_names(practice: Practice, route: Route) -> Text {
+  claim result.bytes == spelled_route(practice, route)
+
   names = route.map(stop => {
     site = practice.sites[stop]
     if site.quarantined { "{site.name} [Q]" } else { site.name }
@@ -20,23 +83,41 @@ fn stop_names(practice: Practice, route: Route) -> Text {
   names.join(" > ")
 }
 
-// Has a line for each day that has visits.
-fn calendar_table(practice: Practice, days: Calendar) -> Text {
+fn day_row(practice: Practice, day: Day, route: Route) -> List<Text> {
+  claim shows_day(result, practice, day, route)
+
+  [
+    day_name(day),
+    hours(route_driving(practice, route)),
+    hours(day_length(practice, route)),
+    stop_names(practice, route),
+  ]
+}
+
+fn calendar_rows(practice: Practice, days: Calendar) -> List<List<Text>> {
+  claim shows_calendar(result, practice, days)
+
   var rows: List<List<Text>> = [
     ["Day", "Driving", "Length", "Visits in order ([Q] is quarantined)"],
   ]
   for day in 0..month_days {
-    route = days[day]
-    if route.is_empty() { continue }
-    rows.push([
-      day_name(day),
-      hours(route_driving(practice, route)),
-      hours(day_length(practice, route)),
-      stop_names(practice, route),
-    ])
+    invariant rows.size == 1 + days_with_visits(days, day).size
+    invariant every at, shown in days_with_visits(days, day) {
+      shows_day(rows[1 + at], practice, shown, days[shown])
+    }
+
+    if not days[day].is_empty() { rows.push(day_row(practice, day, days[day])) }
   }
 
-  unicode.format_table(rows, [:left, :right, :right])
+  rows
+}
+
+fn calendar_table(practice: Practice, days: Calendar) -> Text {
+  claim any unicode.format_table(rows, _) returned table {
+    result == table and shows_calendar(rows, practice, days)
+  }
+
+  unicode.format_table(calendar_rows(practice, days), [:left, :right, :right])
 }
 
 fn total_row(title: Str, practice: Practice, days: Calendar) -> List<Text> {

@@ -12,6 +12,20 @@ test "each day with visits has a line" {
     """
 }
 
+test "every day of the month is printed under its own name, to the last Sunday" {
+  practice = practice_of(List.filled(28, site(:monthly, 10)))
+  lines = calendar_table(practice, calendar_of(List.filled_by(28, day => [Day(day)]))).lines()
+  expect lines.size == 1 + 28
+
+  var day = 0
+  for week in 1..=4 {
+    for weekday in ["Mon", "Tue", "Wed", "Thu", "Fri", "Sat", "Sun"] {
+      expect lines[1 + day] == "Week {week} {weekday}   0h 20m  0h 50m  Pond {day}"
+      day += 1
+    }
+  }
+}
+
 expect difference_row(300, 100) == ["Saved", "3h 20m", "(66%)"]
 expect difference_row(0, 0) == ["Saved", "0h 00m"]
 expect difference_row(100, 130) == ["Added", "0h 30m"]
