@@ -2,12 +2,13 @@
 import printf
 import unicode
 import ./calendar {
-  Calendar, Route, day_length, driving, exact_day_length, exact_route_driving, route_driving,
+  Calendar, Route, day_length, driving, exact_day_length, exact_driving, exact_route_driving,
+  route_driving,
 }
 import ./month { Day, month_days, weekday }
 import ./plan { Plan }
 import ./practice { Place, Practice }
-import ./rules { Breach }
+import ./rules { Breach, is_valid }
 
 // What the vet should read. These are written apart from the code below, which is proved to match.
 spec fn spelled_time(minutes: Int) -> [u8] {
@@ -58,6 +59,29 @@ spec fn shows_calendar(rows: [List<Text>], practice: Practice, days: [Route]) ->
     and every at, day in days_with_visits(days, days.size) {
       shows_day(rows[1 + at], practice, day, days[day])
     }
+}
+
+spec fn shows_total(row: [Text], title: Str, practice: Practice, days: [Route]) -> Bool {
+  row.size == 3 and row[0] == title and row[1].bytes == spelled_time(exact_driving(practice, days))
+}
+
+spec fn shows_difference(row: [Text], old_minutes: Int, new_minutes: Int) -> Bool {
+  row.size >= 2
+    and row[0] == (if new_minutes > old_minutes { "Added" } else { "Saved" })
+    and row[1].bytes == spelled_time(max(old_minutes - new_minutes, new_minutes - old_minutes))
+}
+
+// **The comparison has the driving of both calendars,** each under its own name.
+spec fn shows_comparison(rows: [List<Text>], plan: Plan) -> Bool {
+  practice = plan.practice
+  rows.size == 3
+    and shows_total(rows[0], "Old driving", practice, plan.old_days)
+    and shows_total(rows[1], "New driving", practice, plan.days)
+    and shows_difference(
+      rows[2],
+      exact_driving(practice, plan.old_days),
+      exact_driving(practice, plan.days),
+    )
 }
 
 fn hours(minutes: Int) -> Text {
@@ -121,38 +145,56 @@ fn calendar_table(practice: Practice, days: Calendar) -> Text {
 }
 
 fn total_row(title: Str, practice: Practice, days: Calendar) -> List<Text> {
+  claim shows_total(result, title, practice, days)
+
   days_out = days.count(route => not route.is_empty())
   [title, hours(driving(practice, days)), "on {days_out.with_noun("day", "days")}"]
 }
 
 fn difference_row(old_minutes: Int, new_minutes: Int) -> List<Text> {
+  claim shows_difference(result, old_minutes, new_minutes)
+
   saved = old_minutes - new_minutes
   if saved < 0 { return ["Added", hours(-saved)] }
   if saved == 0 { return ["Saved", hours(0)] }
   ["Saved", hours(saved), "({saved * 100 / old_minutes}%)"]
 }
 
-fn comparison(plan: Plan) -> Text {
+fn comparison_rows(plan: Plan) -> List<List<Text>> {
+  claim shows_comparison(result, plan)
+
   practice = plan.practice
-  totals = [
+  [
     total_row("Old driving", practice, plan.old_days),
     total_row("New driving", practice, plan.days),
     difference_row(driving(practice, plan.old_days), driving(practice, plan.days)),
   ]
+}
 
-  remark = if rules.find_breach(practice, plan.old_days) is some(breach) {
-    "The old calendar isn't valid: {breach_text(practice, plan.old_days, breach)}.\n"
+fn remark(plan: Plan) -> Text {
+  claim result.starts_with("The old calendar isn't valid")
+    == not is_valid(plan.practice, plan.old_days)
+
+  if rules.find_breach(plan.practice, plan.old_days) is some(breach) {
+    "The old calendar isn't valid: {breach_text(plan.practice, plan.old_days, breach)}.\n"
   } else if plan.days == plan.old_days {
     "No better calendar was found, so this is the old one.\n"
   } else {
     ""
   }
-
-  unicode.format_table(totals, [:left, :right]) + remark
 }
 
 pub fn plan_text(plan: Plan) -> Text {
-  "{calendar_table(plan.practice, plan.days)}\n{comparison(plan)}"
+  claim any unicode.format_table(day_rows, _) returned days {
+    shows_calendar(day_rows, plan.practice, plan.days)
+      and any unicode.format_table(total_rows, _) returned totals {
+        shows_comparison(total_rows, plan) and result == "{days}\n{totals}{remark(plan)}"
+      }
+  }
+
+  days = calendar_table(plan.practice, plan.days)
+  totals = unicode.format_table(comparison_rows(plan), [:left, :right])
+  "{days}\n{totals}{remark(plan)}"
 }
 
 pub fn breach_text(practice: Practice, days: Calendar, breach: Breach) -> Text {

@@ -29,3 +29,17 @@ test "every day of the month is printed under its own name, to the last Sunday" 
 expect difference_row(300, 100) == ["Saved", "3h 20m", "(66%)"]
 expect difference_row(0, 0) == ["Saved", "0h 00m"]
 expect difference_row(100, 130) == ["Added", "0h 30m"]
+
+test "each breach is told with its day or its site" {
+  practice = practice_of([site(:monthly, 300), site(:monthly, 10, quarantined: true)])
+  days = calendar_of([[27], [27]])
+  told: List<(Breach, Text)> = [
+    (:unknown_site(0), "Week 1 Mon has a site that doesn't exist"),
+    (:clean_after_quarantined(8), "Week 2 Tue has a clean site after a quarantined one"),
+    (:day_off(19), "Week 3 Sat is a day off"),
+    (:long_day(27), "Week 4 Sun is 3h 00m too long, with Pond 0 > Pond 1 [Q]"),
+    (:wrong_visit_count(0), "Pond 0 has the wrong number of visits"),
+    (:bad_gap(1), "Pond 1 has visits too close or too far apart"),
+  ]
+  for (breach, text) in told { expect breach_text(practice, days, breach) == text }
+}
