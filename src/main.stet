@@ -27,6 +27,26 @@ const bad_input: u8 = 2
 const planner_failed: u8 = 3
 const output_lost: u8 = 4
 
+// **What's printed is a plan for the file that was named,** and nothing else prints a calendar.
+claim before io.write_stdout(text) {
+  any Plan.new(practice, _) returned plan {
+    is_from_named_file(practice) and text == report.plan_text(plan).bytes
+  }
+}
+
+claim never uses Stdout except [io.write_stdout, cli.read, cli.report]
+
+spec fn is_from_named_file(practice: Practice) -> Bool {
+  any cli.read<Options>(_, _, _, _, _) returned options {
+    any io.read(path, _) returned contents {
+      path == options.practice.path()
+        and any Practice.parse(source) returned parsed {
+          source == contents and identical(parsed, practice)
+        }
+    }
+  }
+}
+
 fn read_practice(file: cli.File) -> Practice {
   Practice.parse(io.read(file.path())) catch e {
     message = match e {
@@ -80,6 +100,10 @@ fn run(options: Options) {
 }
 
 fn main() -> u8 {
+  // Unless it stops at the command line, it only exits with 0 after printing one whole plan.
+  claim io.write_stdout.calls.size <= 1
+  claim if result == 0 { io.write_stdout returned _ or cli.read failed _ }
+
   options = cli.read<Options>("fish-vet") catch e { return cli.report(e) }
   run(options) catch failure {
     return io.report(failure.exit_code, "fish-vet: {system.unquoted_line(failure.message)}")

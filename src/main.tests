@@ -126,3 +126,30 @@ test "a valid calendar isn't printed if the old planner would order one of its d
   expect Log.lines
     == ["fish-vet: the calendar failed its check: Week 2 Wed isn't in the old planner's order"]
 }
+
+test "a calendar with a clean site after a quarantined one isn't printed" {
+  visit_far_first(day: 9)
+  expect run_on(one_road.replace(`"Far",`, `"Far", "quarantined": true,`)) == 3 and Stdout.out == ""
+  expect Log.lines == [
+    "fish-vet: the calendar failed its check: Week 2 Wed has a clean site after a quarantined one",
+  ]
+}
+
+test "a vet who works one day a week has every visit printed on it" {
+  (workday, printed) = each(("sat", "Sat"), ("sun", "Sun"))
+  weekly = one_road.replace("monthly", "weekly")
+  expect run_on(weekly.replace(`"sites"`, "\"workdays\": [\"{workday}\"], \"sites\"")) == 0
+  expect Stdout.out == """
+    Day         Driving  Length  Visits in order ([Q] is quarantined)
+    Week 1 {printed}   3h 44m  4h 44m  Near > Far
+    Week 2 {printed}   3h 44m  4h 44m  Near > Far
+    Week 3 {printed}   3h 44m  4h 44m  Near > Far
+    Week 4 {printed}   3h 44m  4h 44m  Near > Far
+
+    Old driving  14h 56m  on 4 days
+    New driving  14h 56m  on 4 days
+    Saved         0h 00m
+    No better calendar was found, so this is the old one.
+
+    """
+}
