@@ -1,4 +1,5 @@
-import ./helpers { calendar_of, practice_of, site }
+import ./helpers { Pond, calendar_of, practice_of, site }
+import ./month { Weekday }
 
 expect [hours(0), hours(65), hours(6000)] == ["0h 00m", "1h 05m", "100h 00m"]
 
@@ -42,4 +43,46 @@ test "each breach is told with its day or its site" {
     (:bad_gap(1), "Pond 1 has visits too close or too far apart"),
   ]
   for (breach, text) in told { expect breach_text(practice, days, breach) == text }
+}
+
+type FewPonds = List<Pond> where it.size <= 8
+type Week = List<Weekday> where 1 <= it.size <= 7
+
+// Reads a line such as "Week 2 Mon  0h 20m  0h 50m  Pond 0 > Pond 1 [Q]" as its day and its stops.
+fn read_line(line: Str) -> (Int, List<Text>) {
+  words = line.words().list()
+  week = words[1].to_int() else panic("expected a week's number")
+  weekday = ["Mon", "Tue", "Wed", "Thu", "Fri", "Sat", "Sun"].find(words[2])
+    else panic("expected a weekday")
+  (7 * (week - 1) + weekday, words[7..].join(" ").split_text(" > ").map(stop => "{stop}"))
+}
+
+// This reads the text as the vet would, and doesn't look at the calendar behind it.
+test "on any working week, the printed days keep the rules" (ponds: FewPonds, week: Week) {
+  // These are close enough to be seen in one day, so there's always a calendar.
+  sites = ponds.map(pond => site(pond.visits, pond.east / 3, pond.north / 3, pond.quarantined))
+  practice = practice_of(sites, day_minutes: 1440, workdays: week)
+  (table, _) = plan_text(Plan(practice, effort: 3000)).cut_text("\n\n")
+  var days_by_stop = Map<Text, List<Int>>()
+  for line in table.lines()[1..] {
+    (day, stops) = read_line(line)
+    expect week.has(Weekday.all[day % 7])
+    expect stops.map(stop => stop.ends_with("[Q]")).is_sorted()
+    for stop in stops { days_by_stop.get_or_insert(stop, []).push(day) }
+  }
+
+  expect days_by_stop.size == ponds.size
+  for place, pond in ponds {
+    (visits, usual_gap, leeway) = match pond.visits {
+      :weekly => (4, 7, 1)
+      :twice_monthly => (2, 14, 2)
+      :monthly => (1, 28, 0)
+    }
+
+    days = days_by_stop[if pond.quarantined { "Pond {place} [Q]" } else { "Pond {place}" }]
+    expect days.size == visits
+    for at, next in days[1..] + [days[0] + 28] {
+      expect (next - days[at] - usual_gap).abs() <= leeway
+    }
+  }
 }

@@ -1,13 +1,20 @@
 #!/usr/bin/env python3
-"""Plans a practice of 200 sites with the built program, and checks what it prints from scratch."""
+"""Plans practices of 200 sites with the built program, and checks what it prints from scratch."""
 import json
 import math
 import os
 import random
 import re
 import subprocess
+import sys
+from pathlib import Path
 
-WEEKDAYS = ["Mon", "Tue", "Wed", "Thu", "Fri"]
+# The old planner is called directly here, and not through the program's glue.
+sys.dont_write_bytecode = True
+sys.path.append(str(Path(__file__).resolve().parent.parent / "legacy"))
+import route_planner
+
+WEEKDAYS = ["Mon", "Tue", "Wed", "Thu", "Fri", "Sat", "Sun"]
 VISITS_AND_GAPS = {"weekly": (4, 6, 8), "twice_monthly": (2, 12, 16), "monthly": (1, 28, 28)}
 HOME = {"lat": 44.0, "lon": -91.0}
 SPEED_KMH = 55
@@ -46,38 +53,64 @@ def printed_minutes(text):
     return [int(hours) * 60 + int(minutes) for hours, minutes in re.findall(r"(\d+)h (\d\d)m", text)]
 
 
-sites = {site["name"]: site for site in make_sites(200)}
-with open("practice.json", "w") as file:
-    practice = {"home": HOME, "speed_kmh": SPEED_KMH, "day_minutes": DAY_MINUTES}
-    json.dump({**practice, "sites": list(sites.values())}, file)
-
-output = subprocess.check_output([os.environ["PROGRAM"], "practice.json"], text=True)
-calendar, comparison = output.split("\n\n")
-
-visit_days = {name: [] for name in sites}
-total_driving = 0
-for line in calendar.splitlines()[1:]:
-    week, weekday, times, stops = re.fullmatch(r"Week (\d) (\w+) (.*m)  (.*)", line).groups()
-    route = [sites[stop.removesuffix(" [Q]")] for stop in stops.split(" > ")]
-    for site in route:
-        visit_days[site["name"]].append((int(week) - 1) * 7 + WEEKDAYS.index(weekday))
-
-    quarantined = [site["quarantined"] for site in route]
-    assert quarantined == sorted(quarantined), line
-    assert quarantined == [stop.endswith("[Q]") for stop in stops.split(" > ")], line
-
+def route_driving(route):
     points = [HOME, *(site["at"] for site in route), HOME]
-    driving = sum(map(drive_minutes, points, points[1:]))
-    length = driving + sum(site["minutes"] for site in route)
-    assert printed_minutes(times) == [driving, length] and length <= DAY_MINUTES, line
-    total_driving += driving
+    return sum(map(drive_minutes, points, points[1:]))
 
-for name, days in visit_days.items():
-    visits, shortest, longest = VISITS_AND_GAPS[sites[name]["visits"]]
-    assert len(days) == visits, (name, days)
-    gaps = [later - day for day, later in zip(days, days[1:] + [days[0] + 28])]
-    assert all(shortest <= gap <= longest for gap in gaps), (name, days)
 
-old, new, saved = printed_minutes(comparison)[:3]
-assert new == total_driving and saved == old - new, comparison
-assert new < 0.6 * old, comparison
+def in_old_order(stops):
+    stops = sorted(stops, key=SITES.index)
+    points = [*(site["at"] for site in stops), HOME]
+    minutes = [[drive_minutes(start, end) for end in points] for start in points]
+    return [stops[at] for at in route_planner.order_day(minutes, [site["quarantined"] for site in stops])]
+
+
+def old_driving(workdays):
+    demands = [(VISITS_AND_GAPS[site["visits"]][0], site["minutes"]) for site in SITES]
+    days = route_planner.choose_days(demands, [weekday in workdays for weekday in WEEKDAYS * 4])
+    return sum(route_driving(in_old_order(SITES[at] for at in day)) for day in days)
+
+
+def check_plan(workdays, extra_fields):
+    with open("practice.json", "w") as file:
+        practice = {"home": HOME, "speed_kmh": SPEED_KMH, "day_minutes": DAY_MINUTES}
+        json.dump({**practice, **extra_fields, "sites": SITES}, file)
+
+    output = subprocess.check_output([os.environ["PROGRAM"], "practice.json"], text=True)
+    calendar, comparison = output.split("\n\n")
+
+    sites = {site["name"]: site for site in SITES}
+    visit_days = {name: [] for name in sites}
+    total_driving = 0
+    for line in calendar.splitlines()[1:]:
+        week, weekday, times, stops = re.fullmatch(r"Week (\d) (\w+) (.*m)  (.*)", line).groups()
+        assert weekday in workdays, line
+        route = [sites[stop.removesuffix(" [Q]")] for stop in stops.split(" > ")]
+        for site in route:
+            visit_days[site["name"]].append((int(week) - 1) * 7 + WEEKDAYS.index(weekday))
+
+        quarantined = [site["quarantined"] for site in route]
+        assert quarantined == sorted(quarantined), line
+        assert quarantined == [stop.endswith("[Q]") for stop in stops.split(" > ")], line
+        assert route == in_old_order(route), line
+
+        driving = route_driving(route)
+        length = driving + sum(site["minutes"] for site in route)
+        assert printed_minutes(times) == [driving, length] and length <= DAY_MINUTES, line
+        total_driving += driving
+
+    for name, days in visit_days.items():
+        visits, shortest, longest = VISITS_AND_GAPS[sites[name]["visits"]]
+        assert len(days) == visits, (name, days)
+        gaps = [later - day for day, later in zip(days, days[1:] + [days[0] + 28])]
+        assert all(shortest <= gap <= longest for gap in gaps), (name, days)
+
+    old, new, saved = printed_minutes(comparison)[:3]
+    assert old == old_driving(workdays), comparison
+    assert new == total_driving and saved == old - new, comparison
+    assert new < 0.6 * old, comparison
+
+
+SITES = make_sites(200)
+check_plan(WEEKDAYS[:5], {})
+check_plan(WEEKDAYS[2:], {"workdays": ["wed", "thu", "fri", "sat", "sun"]})
