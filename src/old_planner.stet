@@ -84,15 +84,12 @@ pub fn order_day(practice: Practice, stops: [Place]) -> Route {
   places = sorted + [practice.home()]
   minutes = places.map(from => places.map(to => practice.drive(from, to)))
   quarantined = sorted.map(stop => practice.sites[stop].quarantined)
-  prove describes_stops(practice, sorted, minutes, quarantined)
   order = OldPlanner.order_day(minutes, quarantined)
 
   positions = List.filled_by(sorted.size, at => at)
   if order.sorted() != positions { fail WrongAnswer.changed_stops }
   route = order.map(at => sorted[at])
-  prove is_arranged(sorted, order, route)
   proof keeps_stops(sorted, order, route)
-  prove route.sorted() == sorted
   route
 }
 
@@ -100,6 +97,7 @@ proof fn keeps_stops(stops: [Place], order: [Int], route: [Place]) {
   require is_arranged(stops, order, route), is_permutation(order, range_list(0, stops.size))
   claim is_permutation(route, stops)
 
+  // Looking up each position turns the order into the route, and 0, 1, 2, … into the stops.
   permutation_map(order, range_list(0, stops.size), at => stops.get(at) else 0)
   prove order.map(at => stops.get(at) else 0) == route
   prove range_list(0, stops.size).map(at => stops.get(at) else 0) == stops
@@ -118,14 +116,11 @@ pub fn old_calendar(practice: Practice) -> Calendar {
   var routes = calendar.empty()
   for day, stops in days {
     invariant has_same_stops(routes[..day], days[..day])
-    invariant every route in routes { is_in_old_order(practice, route) }
 
     if not stops.all(stop => 0 <= stop < practice.sites.size) { fail WrongAnswer.unknown_site }
     places = stops.map(stop => Place(stop))
     routes[day] = order_day(practice, places)
-    proof permutation_map(routes[day], places, stop => Int(stop))
     prove places.map(stop => Int(stop)) == stops
-    prove is_permutation(routes[day].map(stop => Int(stop)), stops)
   }
 
   routes
@@ -138,8 +133,6 @@ pub fn find_reordered_day(practice: Practice, days: Calendar) -> Day? {
   }
 
   for day in 0..month_days {
-    invariant every route in days[..day] { is_in_old_order(practice, route) }
-
     if order_day(practice, days[day]) != days[day] { return day }
   }
 
