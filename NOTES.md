@@ -11,6 +11,8 @@
 - **Is an old calendar valid if one of its days is too long?** SPEC.md gives a day no length, but
   without one the least driving comes from crowding every visit into four days. So the vet states
   one, and an old calendar that breaks it isn't valid. The new one may then drive more.
+- **Should a name with " > " or "[Q]" in it be refused?** It's accepted and printed as it is, so in
+  the calendar it can look like two stops, or like a quarantined site.
 
 ## Rules that always hold
 1. Every site gets exactly the number of visits that it needs.
@@ -18,13 +20,16 @@
 3. I never go from a quarantined site to a clean one on the same day.
 4. I never work on a day off, or for longer than my working day.
 5. If the old calendar keeps rules 1 to 4, the new one never has more driving.
+6. A day's order is always the old planner's, even where a shorter one exists.
+7. The printed calendar shows every visit, on its own day and in its order.
 
 ## Other rules
 - The same file and effort always give the same calendar.
 - Each drive is rounded up to a whole minute. Nothing is added for disinfecting or for breaks.
 - Only driving is minimized. Work isn't spread evenly, so some days are full and others free, and a
   site's weekday may change from visit to visit, though the search favors a steady one in a tie.
-- A day's order is always the old planner's, even where a shorter one exists.
+- The old planner has to give the same stops the same order each time. If it doesn't for a day of the
+  chosen calendar, nothing is printed, and the exit code is 3.
 - The old planner takes the most often seen sites first. Its emptiest day is the one with the fewest
   minutes of visits, in each week, fortnight or month.
 - When the old calendar isn't valid, the comparison says why, and shows any driving that was added.

@@ -57,16 +57,43 @@ the old planner fails or a calendar fails its check, and 4 if the output can't b
 ## What's proved and what's tested
 **Checked on every run.** A calendar is only printed if it's valid: every site gets exactly its
 visits, with acceptable gaps even across the month's end, no clean site follows a quarantined one on
-the same day, days off are free, and no day is too long.
+the same day, days off are free, and no day is too long. The old planner is then asked about each of
+its days again, and has to give the same order.
 
 **Proved,** whatever the search and the Python return:
-- That check accepts exactly the valid calendars, and no plan can be made without passing it.
+- The check of validity accepts exactly the valid calendars. No calendar is printed without passing
+  both checks.
 - If the old calendar is valid, the plan has no more driving than it. The two are compared on every
   run, and the old one is kept unless the new one is valid and shorter.
+- The old calendar has the days and the orders that the Python answered, when it was given this
+  practice's visits, workdays, drives and quarantines.
 - As a valid calendar repeats, through any number of months, no site waits longer than its longest
   gap, or is seen on two days that are closer than its shortest.
+- The plan is for the sites, home, speed and working week that were read from the named file.
+- The table of drives has every pair of places. Each entry is the estimate for those two places, at
+  the file's speed.
+- The printed calendar has one row for each day with visits, in order, and no others. A row has its
+  day's week and weekday, its driving, its length, and its stops in order, with [Q] after each
+  quarantined one.
+- The comparison has the old calendar's driving, the new one's and their difference. It says that the
+  old calendar isn't valid exactly when it isn't.
+- Apart from its help, the command prints nothing else on standard output. If it accepts its command
+  line and exits with 0, all of that text was written.
 
-**Only tested:** reading the file, the table of visits and gaps, which days are workdays, the minutes
-that each drive takes, the Python planner, the printed text, and that the search finds a good
-calendar. On small practices the search is compared with trying every calendar, and test/large.py
-checks the printed calendar of 200 sites from scratch.
+**Where the proofs stop.** They start from the values that the JSON reader returns, and from the
+answers that come back from Python. They end at the cells that are given to the library that lines
+up the columns. They say what's true of a calendar that's printed, and not that one will be found,
+or that the program can't crash.
+
+**Only tested:**
+- Reading the JSON, and refusing a bad file.
+- The numbers in the table of visits and gaps, and the formula that estimates a drive.
+- The Python planner, and src/old_planner.py, which passes the calls on to it.
+- The layout and headings of the text, its counts of days, the percentage saved, the remark that the
+  old calendar was kept, the reasons and error messages, and which exit code a failure gets.
+- That the search finds a good calendar, and the same one each time. On small practices it's compared
+  with trying every calendar.
+
+The tests read the printed calendar back, on generated practices with any working week.
+test/large.py does that from scratch for 200 sites, with and without weekend work, and calls the old
+planner itself to check each day's order and the old driving.
