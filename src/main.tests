@@ -92,6 +92,20 @@ test "a repeated name is reported" {
   expect Log.lines == ["fish-vet: practice.json: two sites are named Mill Pond"]
 }
 
+test "a clean site can't be named as if it were quarantined" {
+  expect run_on(valley.replace("Mill Pond", "Mill Pond [Q]")) == 2 and Stdout.out == ""
+  expect Log.lines == [
+    `fish-vet: practice.json: "sites[0].name": can't have [Q] in it, which marks a quarantined site`,
+  ]
+}
+
+test "one site can't be named as if it were two stops" {
+  expect run_on(valley.replace("Far Lake", "Far Lake > Dam")) == 2 and Stdout.out == ""
+  expect Log.lines == [
+    `fish-vet: practice.json: "sites[2].name": can't have > as a word, which separates two stops`,
+  ]
+}
+
 test "a name can't put control characters in the calendar" {
   expect run_on(valley.replace("Far Lake", `Far\u001b[2J\nLake`)) == 0
   expect Stdout.out.contains("Far\u{fffd}[2J\u{fffd}Lake")
