@@ -1,3 +1,4 @@
+import json
 import ./helpers { Pond, calendar_of, practice_of, site }
 import ./month { Weekday }
 
@@ -85,4 +86,57 @@ test "on any working week, the printed days keep the rules" (ponds: FewPonds, we
       expect (next - days[at] - usual_gap).abs() <= leeway
     }
   }
+}
+
+// What names are drawn from: the calendar's own marks, whole and in parts, and odd spaces.
+table Piece | text: Str {
+  word      | "Mill"
+  space     | " "
+  no_break  | "\u{a0}"
+  tab       | "\t"
+  arrow     | ">"
+  separator | " > "
+  mark      | "[Q]"
+  mark_head | "[Q"
+  mark_tail | "]"
+  direction | "\u{200e}"
+  no_width  | "\u{200b}"
+}
+
+type OddName = List<Piece> where it.size <= 4
+type OddSites = List<(OddName, Bool)> where it.size <= 12
+
+// Adds each site to a practice file, unless the file would then be refused.
+fn accepted_practice(odd_sites: OddSites) -> Practice {
+  var accepted = practice_of([]), entries = List<Text>()
+  for (pieces, quarantined) in odd_sites {
+    name = json.encode(pieces.map(piece => piece.text).join(""))
+    entry = """
+      \{"name": {name}, "quarantined": {quarantined},
+        "at": \{"lat": 0, "lon": 0}, "visits": "monthly", "minutes": 1}
+      """
+    source = """
+      \{"home": \{"lat": 0, "lon": 0}, "speed_kmh": 60, "day_minutes": 480,
+        "sites": [{(entries + [entry]).join(",")}]}
+      """
+    accepted = Practice.parse(source) catch _ { continue }
+    entries.push(entry)
+  }
+
+  accepted
+}
+
+// Prints a day that has every site, and returns the words that the vet sees at each stop.
+fn stops_as_seen(practice: Practice) -> List<List<Text>> {
+  one_day = calendar_of(List.filled(practice.sites.size, [Day(0)]))
+  line = calendar_table(practice, one_day).lines().get(1) else return []
+  seen = line.replace("\u{200b}", "").replace("\u{a0}", " ")
+  words = seen.words().map(word => "{word}")
+  words[7..].split_where(word => word == ">").map(stop => copy stop)
+}
+
+test "whatever their names, each site is one stop, with [Q] only if quarantined" (sites: OddSites) {
+  practice = accepted_practice(sites)
+  marks = stops_as_seen(practice).map(words => words.join(" ").count("[Q]"))
+  expect marks == practice.sites.map(site => if site.quarantined { 1 } else { 0 })
 }
