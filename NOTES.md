@@ -11,8 +11,6 @@
 - **Is an old calendar valid if one of its days is too long?** SPEC.md gives a day no length, but
   without one the least driving comes from crowding every visit into four days. So the vet states
   one, and an old calendar that breaks it isn't valid. The new one may then drive more.
-- **Should a name with " > " or "[Q]" in it be refused?** It's accepted and printed as it is, so in
-  the calendar it can look like two stops, or like a quarantined site.
 
 ## Rules that always hold
 1. Every site gets exactly the number of visits that it needs.
@@ -21,7 +19,8 @@
 4. I never work on a day off, or for longer than my working day.
 5. If the old calendar keeps rules 1 to 4, the new one never has more driving.
 6. A day's order is always the old planner's, even where a shorter one exists.
-7. The printed calendar shows every visit, on its own day and in its order.
+7. The printed calendar shows every visit, on its own day and in its order. Each site reads as one
+   stop, and has [Q] only if it's quarantined.
 
 ## Other rules
 - The same file and effort always give the same calendar.

@@ -50,6 +50,7 @@ the old planner fails or a calendar fails its check, and 4 if the output can't b
 | `speed_kmh` | Average speed along the straight line, so lower it for winding roads |
 | `day_minutes` | The longest working day, counting driving and visits |
 | `workdays` | Monday to Friday if it's left out |
+| `name` | How the site is printed. It can't have `[Q]` in it, or `>` as a word |
 | `visits` | `weekly` (6 to 8 days apart), `twice_monthly` (12 to 16) or `monthly` (28) |
 | `minutes` | How long a visit takes |
 | `quarantined` | False if it's left out |

@@ -2,10 +2,10 @@
 import json { Json }
 import unicode
 import ./month { Day, Frequency, Weekday, weekday }
+import ./names { Name }
 import ./roads { Point, Speed }
 
 pub type Minutes = Int where 1 <= it <= 24 * 60
-pub type Name = Text where not unicode.trim(it).is_empty(), "can't be blank"
 pub type Workdays = List<Weekday> where not it.is_empty(), "needs at least one day"
 
 pub data Site {
@@ -63,9 +63,9 @@ pub spec fn Practice.is_described_by(self, description: Description) -> Bool {
 pub fn Practice.new(description: Description) -> Practice {
   claim if succeeds { result.is_described_by(description) }
 
-  var names = Set<Text>()
+  var seen = Set<Text>()
   for site in description.sites {
-    if not names.add(unicode.name_key(site.name)) { fail RepeatedName { name: site.name } }
+    if not seen.add(unicode.name_key(site.name)) { fail RepeatedName { name: site.name } }
   }
 
   var points = description.sites.map(site => site.at)
