@@ -92,6 +92,16 @@ test "a repeated name is reported" {
   expect Log.lines == ["fish-vet: practice.json: two sites are named Mill Pond"]
 }
 
+test "a name that's repeated with a hidden direction mark is reported" {
+  expect run_on(valley.replace("Far Lake", `Mill Pond\u200e`)) == 2 and Stdout.out == ""
+  expect Log.lines.size == 1 and Log.lines[0].contains("two sites are named Mill Pond")
+}
+
+test "a name that would be printed as nothing is blank" {
+  expect run_on(valley.replace("Far Lake", `\u200e`)) == 2 and Stdout.out == ""
+  expect Log.lines == [`fish-vet: practice.json: "sites[2].name": can't be blank`]
+}
+
 test "a clean site can't be named as if it were quarantined" {
   expect run_on(valley.replace("Mill Pond", "Mill Pond [Q]")) == 2 and Stdout.out == ""
   expect Log.lines == [
