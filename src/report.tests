@@ -88,12 +88,13 @@ test "on any working week, the printed days keep the rules" (ponds: FewPonds, we
   }
 }
 
-// What names are drawn from: the calendar's own marks, whole and in parts, and odd spaces.
+// What names are drawn from: the calendar's own marks, whole and in parts, and unseen characters.
 table Piece | text: Str {
   word      | "Mill"
   space     | " "
   no_break  | "\u{a0}"
   tab       | "\t"
+  escape    | "\u{1b}"
   arrow     | ">"
   separator | " > "
   mark      | "[Q]"
@@ -139,4 +140,11 @@ test "whatever their names, each site is one stop, with [Q] only if quarantined"
   practice = accepted_practice(sites)
   marks = stops_as_seen(practice).map(words => words.join(" ").count("[Q]"))
   expect marks == practice.sites.map(site => if site.quarantined { 1 } else { 0 })
+}
+
+test "whatever their names, each stop can be seen, and told from the others" (sites: OddSites) {
+  stops = stops_as_seen(accepted_practice(sites))
+  names = stops.map(words => words.filter(word => word != "[Q]"))
+  expect names.all(name => not name.is_empty())
+  expect Set.of(names).size == names.size
 }
