@@ -20,7 +20,7 @@
 5. If the old calendar keeps rules 1 to 4, the new one never has more driving.
 6. A day's order is always the old planner's, even where a shorter one exists.
 7. The printed calendar shows every visit, on its own day and in its order. Each site reads as one
-   stop, and has [Q] only if it's quarantined.
+   stop, under a name of its own, and has [Q] only if it's quarantined.
 
 ## Other rules
 - The same file and effort always give the same calendar.
@@ -32,5 +32,5 @@
 - The old planner takes the most often seen sites first. Its emptiest day is the one with the fewest
   minutes of visits, in each week, fortnight or month.
 - When the old calendar isn't valid, the comparison says why, and shows any driving that was added.
-- A file is refused if it has an unknown field, or two sites whose names differ only in case or in
-  spaces at the ends.
+- A file is refused if it has an unknown field, a name with nothing visible in it, or two sites
+  whose names differ only in case, in spacing, or in characters that can't be seen.

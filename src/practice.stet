@@ -1,6 +1,5 @@
 // The vet's practice: its sites, the working week, and how long each drive takes.
 import json { Json }
-import unicode
 import ./month { Day, Frequency, Weekday, weekday }
 import ./names { Name }
 import ./roads { Point, Speed }
@@ -65,7 +64,7 @@ pub fn Practice.new(description: Description) -> Practice {
 
   var seen = Set<Text>()
   for site in description.sites {
-    if not seen.add(unicode.name_key(site.name)) { fail RepeatedName { name: site.name } }
+    if not seen.add(names.as_read(site.name)) { fail RepeatedName { name: site.name } }
   }
 
   var points = description.sites.map(site => site.at)
