@@ -71,6 +71,18 @@ test "a site that can't be seen within a working day is named" {
   expect line.ends_with("is 0h 01m too long, with Far Lake")
 }
 
+test "a site that's far out of reach is named, even if an earlier day is a little too long" {
+  var days = List.filled(28, List<Int>())
+  days[0] = [0]
+  days[1] = [1]
+  OldPlanner.choose_days.answer_next(days)
+
+  // Near's day takes 142 minutes, and Far's longitude has a digit too many.
+  expect run_on(one_road.replace("480", "140").replace(`"lon": 1}`, `"lon": 10}`)) == 1
+  [line] = Log.lines else panic("expected one message")
+  expect line.ends_with("Week 1 Tue is 35h 14m too long, with Far")
+}
+
 test "an effort that's out of range is refused" {
   Env.arguments = ["--effort", each("0", "1001"), "practice.json"]
   expect main() == 2 and Log.lines.any(line => line.contains("--effort"))
