@@ -127,6 +127,13 @@ pub type Breach =
 pub fn find_breach(practice: Practice, days: Calendar) -> Breach? {
   claim (result is none) == is_valid(practice, days)
 
+  // **Overtime is never understated.** A day that's named as too long is, and no day is longer.
+  claim if result is some(:long_day(day)) {
+    exact_day_length(practice, days[day]) > practice.day_minutes and every route in days {
+      exact_day_length(practice, route) <= exact_day_length(practice, days[day])
+    }
+  }
+
   for day in 0..month_days {
     if day_breach(practice, days[day], day) is some(breach) { return breach }
   }
