@@ -32,5 +32,6 @@
 - The old planner takes the most often seen sites first. Its emptiest day is the one with the fewest
   minutes of visits, in each week, fortnight or month.
 - When the old calendar isn't valid, the comparison says why, and shows any driving that was added.
+- If several days of a calendar are too long, the message names the longest.
 - A file is refused if it has an unknown field, a name with nothing visible in it, or two sites
   whose names differ only in case, in spacing, or in characters that can't be seen.

@@ -138,6 +138,9 @@ pub fn find_breach(practice: Practice, days: Calendar) -> Breach? {
     if day_breach(practice, days[day], day) is some(breach) { return breach }
   }
 
+  longest = longest_day(practice, days)
+  if day_length(practice, days[longest]) > practice.day_minutes { return :long_day(longest) }
+
   for place, site in practice.sites {
     if visit_count(days, place) != site.visits.visits { return :wrong_visit_count(place) }
     if not are_gaps_acceptable(days, place, site.visits) { return :bad_gap(place) }
@@ -146,9 +149,11 @@ pub fn find_breach(practice: Practice, days: Calendar) -> Breach? {
   none
 }
 
+// Checks all of a day but its length.
 fn day_breach(practice: Practice, route: [Place], day: Day) -> Breach? {
   claim (result is none)
-    == (has_quarantined_last(practice, route) and fits_day(practice, route, day))
+    == (has_quarantined_last(practice, route) and (route.is_empty() or practice.works_on(day)))
+  claim result is not some(:long_day(_))
 
   var is_contaminated = false
   for stop in route {
@@ -158,8 +163,20 @@ fn day_breach(practice: Practice, route: [Place], day: Day) -> Breach? {
   }
 
   if not route.is_empty() and not practice.works_on(day) { return :day_off(day) }
-  if day_length(practice, route) > practice.day_minutes { return :long_day(day) }
   none
+}
+
+fn longest_day(practice: Practice, days: Calendar) -> Day {
+  claim every route in days {
+    exact_day_length(practice, route) <= exact_day_length(practice, days[result])
+  }
+
+  var longest: Day = 0
+  for day in 0..month_days {
+    if day_length(practice, days[day]) > day_length(practice, days[longest]) { longest = day }
+  }
+
+  longest
 }
 
 fn visit_count(days: Calendar, place: Place) -> Int {

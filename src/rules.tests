@@ -49,6 +49,11 @@ test "a day may be full, but not too long" {
   expect find_breach(practice_of([site(:monthly, 50)], day_minutes: 129), days) == :long_day(2)
 }
 
+test "the longest day is the one that's named, and the first of them in a tie" {
+  practice = practice_of([site(:monthly, 50), site(:monthly, 60), site(:monthly, -60)], 100)
+  expect find_breach(practice, calendar_of([[0], [9], [25]])) == :long_day(9)
+}
+
 test "days off stay free" {
   expect find_breach(practice_of([site(:monthly, 5)]), calendar_of([[12]])) == :day_off(12)
 }
