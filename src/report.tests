@@ -136,15 +136,26 @@ fn stops_as_seen(practice: Practice) -> List<List<Text>> {
   words[7..].split_where(word => word == ">").map(stop => copy stop)
 }
 
-test "whatever their names, each site is one stop, with [Q] only if quarantined" (sites: OddSites) {
+fn expect_readable_stops(sites: OddSites) {
   practice = accepted_practice(sites)
-  marks = stops_as_seen(practice).map(words => words.join(" ").count("[Q]"))
-  expect marks == practice.sites.map(site => if site.quarantined { 1 } else { 0 })
-}
+  stops = stops_as_seen(practice)
 
-test "whatever their names, each stop can be seen, and told from the others" (sites: OddSites) {
-  stops = stops_as_seen(accepted_practice(sites))
+  // Each site is one stop, with [Q] only if it's quarantined.
+  expect stops.map(words => words.join(" ").count("[Q]"))
+    == practice.sites.map(site => if site.quarantined { 1 } else { 0 })
+
+  // Each stop can be seen, and told from the others.
   names = stops.map(words => words.filter(word => word != "[Q]"))
   expect names.all(name => not name.is_empty())
   expect Set.of(names).size == names.size
+}
+
+test "whatever their names, the printed stops can't be misread" (sites: OddSites) {
+  expect_readable_stops(sites)
+}
+
+// Drawn names seldom hide a character inside a mark, or nearly repeat each other.
+test "no name of three pieces can be misread, beside a plain one" {
+  name: OddName = [each(Piece.all), each(Piece.all), each(Piece.all)]
+  expect_readable_stops([([:word], false), (name, each(false, true))])
 }
