@@ -11,6 +11,8 @@
 - **Is an old calendar valid if one of its days is too long?** SPEC.md gives a day no length, but
   without one the least driving comes from crowding every visit into four days. So the vet states
   one, and an old calendar that breaks it isn't valid. The new one may then drive more.
+- **Should a name with "[Q]" or a lone ">" be refused?** It is, since the calendar uses those marks.
+  Printing every name in quotes would allow them, but make each row harder to read.
 
 ## Rules that always hold
 1. Every site gets exactly the number of visits that it needs.

@@ -27,7 +27,9 @@ The 25 sites of the sample take about a second, and 300 take about ten. The sear
 calendar, or on a very full month any that fits. `--effort 10` searches ten times as long.
 
 It exits with 1 if it finds no calendar that fits the working day, 2 for a bad file or option, 3 if
-the old planner fails or a calendar fails its check, and 4 if the output can't be written.
+the old planner raises an error or a calendar fails its check, and 4 if the output can't be written.
+If the Python is killed, or answers with something other than a list of the right kind, the program
+stops with 101.
 
 ## The practice file
 ```json
@@ -47,7 +49,7 @@ the old planner fails or a calendar fails its check, and 4 if the output can't b
 | Field | Meaning |
 |-|-|
 | `home` | Where each day starts and ends |
-| `speed_kmh` | Average speed along the straight line, so lower it for winding roads |
+| `speed_kmh` | Average speed, as a whole number, along the straight line, so lower it for winding roads |
 | `day_minutes` | The longest working day, counting driving and visits |
 | `workdays` | Monday to Friday if it's left out |
 | `name` | How the site is printed. It can't have `[Q]` in it, or `>` as a word |
@@ -64,6 +66,7 @@ its days again, and has to give the same order.
 **Proved,** whatever the search and the Python return:
 - The check of validity accepts exactly the valid calendars. No calendar is printed without passing
   both checks.
+- When that check finds a day too long, the day is too long, and no day of that calendar is longer.
 - If the old calendar is valid, the plan has no more driving than it. The two are compared on every
   run, and the old one is kept unless the new one is valid and shorter.
 - The old calendar has the days and the orders that the Python answered, when it was given this
@@ -88,6 +91,8 @@ or that the program can't crash.
 
 **Only tested:**
 - Reading the JSON, and refusing a bad file.
+- That a printed name can't be taken for a quarantine mark, for two stops or for another site's name.
+  Letters that only look alike, such as a Latin and a Cyrillic a, aren't caught.
 - The numbers in the table of visits and gaps, and the formula that estimates a drive.
 - The Python planner, and src/old_planner.py, which passes the calls on to it.
 - The layout and headings of the text, its counts of days, the percentage saved, the remark that the
