@@ -1,31 +1,30 @@
 # Notes
 
 ## Open questions for the owner
-- **The old planner's source wasn't supplied.** legacy/route_planner.py is written from SPEC.md's one
-  sentence about it, so "the old calendar" is that file's, and savings over the real one may differ.
-  Can the real one take its place?
-- **Which gaps are acceptable?** SPEC.md doesn't say. They're 6 to 8 days for a weekly site, 12 to 16
-  for one that's seen twice a month, and 28 for a monthly one.
-- **Is a month four weeks?** It is here, so that the calendar repeats on the same weekdays. A monthly
-  site gets 13 visits a year.
-- **Is an old calendar valid if one of its days is too long?** SPEC.md gives a day no length, but
-  without one the least driving comes from crowding every visit into four days. So the vet states
-  one, and an old calendar that breaks it isn't valid. The new one may then drive more.
-- **Should a name with "[Q]" or a lone ">" be refused?** It is, since the calendar uses those marks.
-  Printing every name in quotes would allow them, but make each row harder to read.
+- **Should a site that isn't settled be kept from going overdue, where it could be?** It may get any
+  acceptable days, so it gets those with the least driving, and the list says "overdue". Preferring
+  days that are on time would add driving.
 
 ## Rules that always hold
 1. Every site gets exactly the number of visits that it needs.
 2. No two visits to a site are too close together or too far apart, even across the month's end.
+   The one wait between a kept calendar and the new one comes under rule 8 instead.
 3. I never go from a quarantined site to a clean one on the same day.
 4. I never work on a day off, or for longer than my working day.
-5. If the old calendar keeps rules 1 to 4, the new one never has more driving.
+5. If the old calendar keeps rules 1 to 4, the new one never has more driving. With `--keep`, the
+   old calendar is the kept one.
 6. A day's order is always the old planner's, even where a shorter one exists.
 7. The printed calendar shows every visit, on its own day and in its order. Each site reads as one
    stop, under a name of its own, and has [Q] only if it's quarantined.
+8. With `--keep`, at most `--moves` settled sites get different days, and none of them is overdue.
+9. The list of who to phone names every site whose days changed, and no other.
+10. Any printout with visits, given back with the same practice and no moves, gives the same calendar.
 
 ## Other rules
-- The same file and effort always give the same calendar.
+- The same files and options always give the same calendar.
+- legacy/route_planner.py is written from SPEC.md's one sentence about the old planner, whose source
+  wasn't supplied.
+- An old calendar with a day that's too long isn't valid, so the new one may drive more.
 - Each drive is rounded up to a whole minute. Nothing is added for disinfecting or for breaks.
 - Only driving is minimized. Work isn't spread evenly, so some days are full and others free, and a
   site's weekday may change from visit to visit, though the search favors a steady one in a tie.
@@ -37,3 +36,9 @@
 - If several days of a calendar are too long, the message names the longest.
 - A file is refused if it has an unknown field, a name with nothing visible in it, or two sites
   whose names differ only in case, in spacing, or in characters that can't be seen.
+- In a kept calendar, a line such as "Weekly round" begins with "Week", so it's a malformed row.
+- A row's weekday has three letters, as it's printed. Two times after it are always read as the times,
+  and one alone is read as the start of a name.
+- A kept calendar that isn't UTF-8 is unreadable.
+- A dropped name is printed with one space between its words.
+- No settled site moves if putting it alone back would leave the calendar valid with no more driving.
