@@ -179,7 +179,7 @@ fn longest_day(practice: Practice, days: Calendar) -> Day {
   longest
 }
 
-fn visit_count(days: Calendar, place: Place) -> Int {
+pub fn visit_count(days: Calendar, place: Place) -> Int {
   claim result == days.sum(route => route.count_of(place))
 
   var count = 0
@@ -187,7 +187,7 @@ fn visit_count(days: Calendar, place: Place) -> Int {
   count
 }
 
-fn are_gaps_acceptable(days: Calendar, place: Place, frequency: Frequency) -> Bool {
+pub fn are_gaps_acceptable(days: Calendar, place: Place, frequency: Frequency) -> Bool {
   claim result == has_acceptable_gaps(days, place, frequency)
 
   for day in 0..month_days {
