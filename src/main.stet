@@ -1,11 +1,12 @@
-// fish-vet [--effort N] PRACTICE
+// fish-vet [--effort N] [--keep CALENDAR] PRACTICE
 import cli
 import glue
 import io
 import json
 import system
+import ./kept { BadRow, KeptCalendar, NoRows }
 import ./old_planner { WrongAnswer }
-import ./plan { NoValidCalendar, Plan, ReorderedDay }
+import ./plan { ForbiddenMove, Keep, NoValidCalendar, Plan, ReorderedDay }
 import ./practice { Practice, RepeatedName }
 import ./report
 import ./search
@@ -16,9 +17,12 @@ type Effort = Int where 1 <= it <= 1000
 data Options {
   practice: cli.File,  // a JSON file with the sites and the working week
   effort: Effort = 1,  // search N times as long
+  keep: cli.File?,     // start from this calendar, a saved printout or one typed by hand
 }
 
-Options is cli.Cli { practice as "PRACTICE", effort as "--effort N" }
+Options is cli.Cli {
+  practice as "PRACTICE", effort as "--effort N", keep as "--keep CALENDAR"
+}
 
 data Failure { exit_code: u8, message: Text }
 
@@ -29,7 +33,7 @@ const output_lost: u8 = 4
 
 // **What's printed is a plan for the file that was named,** and nothing else prints a calendar.
 claim before io.write_stdout(text) {
-  any Plan.new(practice, _) returned plan {
+  any Plan.new(practice, _, _) returned plan {
     is_from_named_file(practice) and text == report.plan_text(plan).bytes
   }
 }
@@ -59,6 +63,18 @@ fn read_practice(file: cli.File) -> Practice {
   }
 }
 
+fn read_kept(practice: Practice, file: cli.File) -> KeptCalendar {
+  KeptCalendar.parse(practice, io.read_text(file.path())) catch e {
+    message = match e {
+      io.Error(error) => "{error}"
+      BadRow(row) => "{file}: line {row.line_number}: {row.mistake.message}"
+      NoRows(_) => "{file}: no line begins with Week, so there's no calendar to keep"
+    }
+
+    fail Failure { exit_code: bad_input, message }
+  }
+}
+
 fn planner_failure(reason: Str) -> Failure {
   Failure { exit_code: planner_failed, message: "the old planner failed: {reason}" }
 }
@@ -78,12 +94,13 @@ fn search_failure(practice: Practice, best: NoValidCalendar) -> Failure {
   }
 }
 
-fn make_plan(practice: Practice, effort: Effort) -> Plan {
-  Plan(practice, effort * search.usual_effort) catch e {
+fn make_plan(practice: Practice, effort: Effort, keep: Keep?) -> Plan {
+  Plan(practice, effort * search.usual_effort, keep) catch e {
     fail match e {
       glue.LibraryError(error) => planner_failure(error.message)
       WrongAnswer(answer) => planner_failure(answer.message)
       NoValidCalendar(best) => search_failure(practice, best)
+      ForbiddenMove(_) => check_failure("it moves too many settled sites, or makes one overdue")
       ReorderedDay(reordered) => {
         check_failure("{report.day_name(reordered.day)} isn't in the old planner's order")
       }
@@ -93,7 +110,12 @@ fn make_plan(practice: Practice, effort: Effort) -> Plan {
 
 fn run(options: Options) {
   practice = read_practice(options.practice)
-  text = report.plan_text(make_plan(practice, options.effort))
+  var keep: Keep? = none
+  if options.keep is some(file) {
+    keep = Keep { calendar: read_kept(practice, file), move_limit: 0 }
+  }
+
+  text = report.plan_text(make_plan(practice, options.effort, keep))
   io.write_stdout(text) catch e {
     fail Failure { exit_code: output_lost, message: "the output is incomplete: {e}" }
   }

@@ -189,3 +189,86 @@ test "a vet who works one day a week has every visit printed on it" {
 
     """
 }
+
+// A practice at the equator, whose sites are given by `farm`.
+fn farms(entries: [Text], workdays: Str = `"mon", "tue"`) -> Text {
+  """
+    \{"home": \{"lat": 0, "lon": 0}, "speed_kmh": 60, "day_minutes": 480, "workdays": [{workdays}],
+     "sites": [{entries.join(", ")}]}
+    """
+}
+
+fn farm(
+  name: Str,
+  lat: F64,
+  lon: F64,
+  visits: Str = "monthly",
+  minutes: Int = 30,
+  quarantined: Bool = false,
+) -> Text {
+  """
+    \{"name": "{name}", "at": \{"lat": {lat}, "lon": {lon}}, "visits": "{visits}",
+     "minutes": {minutes}, "quarantined": {quarantined}}
+    """
+}
+
+fn run_keeping(source: Str, calendar: Str) -> u8 {
+  Fs.files["practice.json"] = copy source.bytes
+  Fs.files["calendar.txt"] = copy calendar.bytes
+  Env.arguments = ["--keep", "calendar.txt", "practice.json"]
+  main()
+}
+
+test "a kept printout is ordered afresh, with today's quarantines" {
+  practice = farms([
+    farm("Alder", 0.0, 1.0, quarantined: true),
+    farm("Birch", 0.1, 1.1),
+    farm("Cedar", 0.25, 1.05, "twice_monthly"),
+  ])
+  printout = """
+    Day         Driving  Length  Visits in order ([Q] is quarantined)
+    Week 1 Mon   4h 02m  4h 32m  Cedar
+    Week 2 Tue   4h 11m  5h 11m  Alder > Birch [Q]
+    Week 3 Mon   4h 02m  4h 32m  Cedar
+
+    Old driving  15h 54m  on 4 days
+    New driving  12h 15m  on 3 days
+    Saved         3h 39m  (22%)
+
+    """
+  expect run_keeping(practice, printout) == 0
+  expect Stdout.out == """
+    Day         Driving  Length  Visits in order ([Q] is quarantined)
+    Week 1 Mon   4h 02m  4h 32m  Cedar
+    Week 2 Tue   4h 11m  5h 11m  Birch > Alder [Q]
+    Week 3 Mon   4h 02m  4h 32m  Cedar
+
+    Old driving  12h 15m  on 3 days
+    New driving  12h 15m  on 3 days
+    Saved         0h 00m
+    No better calendar was found, so this is the old one.
+
+    """
+  expect OldPlanner.choose_days never called
+}
+
+test "a malformed row is reported with its file and line" {
+  practice = farms([farm("Alder", 0.0, 1.0), farm("Birch", 0.1, 1.1)])
+  expect run_keeping(practice, "Week 1 Mon Alder\nWeek 5 Tue Birch\n") == 2 and Stdout.out == ""
+  expect Log.lines == ["fish-vet: calendar.txt: line 2: expected Week and a number from 1 to 4"]
+}
+
+test "a kept calendar with no rows is reported" {
+  expect run_keeping(valley, "My round\n") == 2 and Stdout.out == ""
+  expect Log.lines
+    == ["fish-vet: calendar.txt: no line begins with Week, so there's no calendar to keep"]
+}
+
+test "a kept calendar that's missing or isn't UTF-8 is reported" {
+  Fs.files["practice.json"] = copy valley.bytes
+  Fs.files["latin1.txt"] = concat(["Week 1 Tue M", [u8(0xfc)], "hle"])
+  name = each("missing.txt", "latin1.txt")
+  Env.arguments = ["--keep", name, "practice.json"]
+  expect main() == 2 and Stdout.out == ""
+  expect Log.lines.size == 1 and Log.lines[0].contains(name)
+}

@@ -1,16 +1,22 @@
 // The calendar that the vet is given. Nothing is proved about the search or the Python, so their
 // calendars are checked here, and the claims say that no Plan can skip the check.
 import ./calendar { Calendar, driving, exact_driving }
+import ./kept { KeptCalendar }
 import ./month { Day }
-import ./old_planner { is_in_old_order, is_old_calendar }
+import ./moves { MoveLimit, keeps_move_limit }
+import ./old_planner { is_in_old_order, is_old_calendar, is_ordered_afresh }
 import ./practice { Practice }
 import ./rules { Breach, find_breach, is_valid }
 import ./search
+
+// A calendar to start from in place of the old planner's, and how far the plan may stray from it.
+pub data Keep { calendar: KeptCalendar, move_limit: MoveLimit }
 
 pub type Plan {
   pub readonly practice: Practice,
   pub readonly days: Calendar,
   pub readonly old_days: Calendar,
+  pub readonly keep: Keep?,
 }
   claim is_valid(@practice, @days)
 
@@ -19,32 +25,58 @@ pub type Plan {
     exact_driving(@practice, @days) <= exact_driving(@practice, @old_days)
   }
 
+  // **Few settled sites move, and none is made overdue.**
+  claim if @keep is some(keep) {
+    keeps_move_limit(@practice, @old_days, @days, keep.move_limit)
+  }
+
 // The search's best calendar, and a rule that it breaks.
 pub data NoValidCalendar { days: Calendar, breach: Breach }
 
 // A day of the chosen calendar that isn't in the old planner's order.
 pub data ReorderedDay { day: Day }
 
-pub fn Plan.new(practice: Practice, effort: Int) -> Plan {
-  claim if succeeds { identical(result.practice, practice) }
-  claim if succeeds { is_old_calendar(practice, result.old_days) }
+// The search moved too many settled sites, or made one overdue.
+pub data ForbiddenMove {}
+
+pub fn Plan.new(practice: Practice, effort: Int, keep: Keep? = none) -> Plan {
+  claim if succeeds { identical(result.practice, practice) and result.keep == keep }
+  claim if succeeds and keep is none { is_old_calendar(practice, result.old_days) }
+  claim if succeeds and keep is some(given) {
+    is_ordered_afresh(practice, result.old_days, given.calendar.days)
+  }
 
   // **The daily ordering is kept.**
   claim if succeeds {
     every route in result.days { is_in_old_order(practice, route) }
   }
 
-  old_days = old_planner.old_calendar(practice)
-  plan = Plan.choose(practice, old_days, search.improve(practice, old_days, effort))
+  old_days = match keep {
+    some(given) => old_planner.order_days(practice, given.calendar.days)
+    none => old_planner.old_calendar(practice)
+  }
+
+  proposal = search.improve(practice, old_days, effort, keep is not none)
+  plan = Plan.choose(practice, old_days, proposal, keep)
   if old_planner.find_reordered_day(practice, plan.days) is some(day) { fail ReorderedDay { day } }
   plan
 }
 
 // A tie goes to the old calendar, so that nobody's days change for nothing.
-fn Plan.choose(practice: Practice, old_days: Calendar, proposal: Calendar) -> Plan {
-  claim succeeds == (is_valid(practice, old_days) or is_valid(practice, proposal))
+fn Plan.choose(
+  practice: Practice,
+  old_days: Calendar,
+  proposal: Calendar,
+  keep: Keep? = none,
+) -> Plan {
+  claim succeeds
+    == ((is_valid(practice, old_days) or is_valid(practice, proposal))
+      and if keep is some(given) {
+        keeps_move_limit(practice, old_days, proposal, given.move_limit)
+      })
+
   claim if succeeds {
-    identical(result.practice, practice) and result.old_days == old_days
+    identical(result.practice, practice) and result.old_days == old_days and result.keep == keep
   }
 
   claim if succeeds { result.days == old_days or result.days == proposal }
@@ -52,11 +84,16 @@ fn Plan.choose(practice: Practice, old_days: Calendar, proposal: Calendar) -> Pl
     exact_driving(practice, result.days) <= exact_driving(practice, proposal)
   }
 
+  if keep is some(given)
+      and not moves.is_within_limit(practice, old_days, proposal, given.move_limit) {
+    fail ForbiddenMove {}
+  }
+
   breach = find_breach(practice, proposal)
   keeps_old = find_breach(practice, old_days) is none
     and (breach is not none or driving(practice, old_days) <= driving(practice, proposal))
-  if keeps_old { return Plan { practice, days: old_days, old_days } }
+  if keeps_old { return Plan { practice, days: old_days, old_days, keep } }
 
   if breach is some(broken) { fail NoValidCalendar { days: proposal, breach: broken } }
-  Plan { practice, days: proposal, old_days }
+  Plan { practice, days: proposal, old_days, keep }
 }

@@ -55,3 +55,10 @@ test "over two months, each site is seen on time and before any quarantined one"
     for at in 1..seen.size { expect (seen[at] - seen[at - 1] - usual_gap).abs() <= leeway }
   }
 }
+
+test "a proposal that moves too many settled sites is refused, though it's valid and shorter" {
+  keep = Keep { calendar: KeptCalendar { days: apart(), dropped: [] }, move_limit: 0 }
+  expect Plan.choose(neighbors(), apart(), together(), keep) fails ForbiddenMove {}
+  expect Plan.choose(neighbors(), apart(), together(), Keep { ..keep, move_limit: 1 }).days
+    == together()
+}

@@ -18,8 +18,9 @@ const most_neighbors_moved = 12
 
 type Search {
   practice: read Practice,
-  choices: List<List<Pattern>>,      // for each frequency
-  neighborhoods: List<List<Place>>,  // for each site, the nearest ones, starting with itself
+  choices: List<List<Pattern>>,  // for each site
+  // for each site that may move, the nearest that may, itself first
+  neighborhoods: List<List<Place>>,
   // the old planner's answers, by their sorted stops
   known_routes: Map<List<Place>, Route> = Map(),
   rng: Rng = random.new(1),
@@ -28,29 +29,43 @@ type Search {
 
 // Returns the best calendar that it finds, starting from the old one. Every site gets an acceptable
 // pattern, and every day is in the old planner's order, but some days may still be too long.
-pub fn improve(practice: Practice, old_days: Calendar, effort: Int) -> Calendar {
+// If the old calendar is kept, its settled sites stay on their days.
+pub fn improve(
+  practice: Practice,
+  old_days: Calendar,
+  effort: Int,
+  is_kept: Bool = false,
+) -> Calendar {
+  old_draft = Draft(old_days)
+  acceptable = Frequency.all.map(frequency => patterns.acceptable(practice, frequency))
+  choices = all_sites(practice).map(place => {
+    all_patterns = acceptable[Int(practice.sites[place].visits)]
+    old_pattern = old_draft.pattern_of(place)
+    if is_kept and all_patterns.has(old_pattern) { [old_pattern] } else { all_patterns }
+  })
+
+  movable = all_sites(practice)
+    .filter(place => choices[place] != [old_draft.pattern_of(place)] or not is_kept)
   var search = Search {
     practice,
-    choices: Frequency.all.map(frequency => patterns.acceptable(practice, frequency)),
-    neighborhoods: all_sites(practice).map(place => neighborhood(practice, place)),
+    choices,
+    neighborhoods: movable.map(place => neighborhood(practice, movable, place)),
   }
 
-  start = search.with_acceptable_patterns(Draft(old_days))
-  if practice.sites.is_empty() { start.days } else { search.best_from(start, effort).days }
+  start = search.with_acceptable_patterns(old_draft)
+  if movable.is_empty() { start.days } else { search.best_from(start, effort).days }
 }
 
 fn all_sites(practice: Practice) -> List<Place> { List.filled_by(practice.sites.size, at => at) }
 
-fn neighborhood(practice: Practice, center: Place) -> List<Place> {
-  by_distance =
-    all_sites(practice).sorted_by(place => (place != center, practice.drive(center, place)))
+fn neighborhood(practice: Practice, places: [Place], center: Place) -> List<Place> {
+  by_distance = places.sorted_by(place => (place != center, practice.drive(center, place)))
   copy by_distance.first_items(most_neighbors_moved)
 }
 
 fn Search.with_acceptable_patterns(edit self, old_draft: Draft) -> Draft {
-  misfits = all_sites(@practice).filter(place => {
-    not @choices[Int(@practice.sites[place].visits)].has(old_draft.pattern_of(place))
-  })
+  misfits =
+    all_sites(@practice).filter(place => { not @choices[place].has(old_draft.pattern_of(place)) })
 
   var draft = old_draft
   @move_sites(edit draft, misfits)
@@ -116,9 +131,7 @@ fn Search.move_sites(edit self, edit draft: Draft, take places: List<Place>) {
     places.sort_by(place => -@practice.sites[place].visits.visits)
   }
 
-  for place in places {
-    draft.add(@practice, place, @choices[Int(@practice.sites[place].visits)], edit @rng)
-  }
+  for place in places { draft.add(@practice, place, @choices[place], edit @rng) }
 }
 
 fn Search.order_changed_days(edit self, edit draft: Draft, before: Draft) {
