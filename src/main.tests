@@ -248,8 +248,78 @@ test "a kept printout is ordered afresh, with today's quarantines" {
     Saved         0h 00m
     No better calendar was found, so this is the old one.
 
+    No site's days change.
+
     """
   expect OldPlanner.choose_days never called
+}
+
+test "a new site joins a kept calendar, and a name that's gone is dropped" {
+  practice =
+    farms([farm("Alder", 0.0, 1.0), farm("Birch Coulee", 0.1, -1.1), farm("Cedar", 0.25, 1.05)])
+  typed = "My round\nweek 2 tue Old Mill [Q] > ALDER\n  Week 4 Mon  birch  coulee\nWeek 3 Mon Old Mill [Q]\n"
+  expect run_keeping(practice, typed) == 0
+  expect Stdout.out == """
+    Day         Driving  Length  Visits in order ([Q] is quarantined)
+    Week 2 Tue   4h 22m  5h 22m  Alder > Cedar
+    Week 4 Mon   4h 06m  4h 36m  Birch Coulee
+
+    Old driving  7h 50m  on 2 days
+    New driving  8h 28m  on 2 days
+    Added        0h 38m
+    The old calendar isn't valid: Cedar has the wrong number of visits.
+
+    New Cedar on Week 2 Tue
+    Dropped Old Mill
+
+    """
+}
+
+test "a site on a day off moves without counting, and is said to be overdue" {
+  practice =
+    farms([farm("Alder", 0.0, 1.0), farm("Birch", 0.1, 1.1), farm("Dahl", 0.0, -0.5)], `"tue"`)
+  expect run_keeping(practice, "Week 1 Mon Alder\nWeek 2 Tue Birch\nWeek 4 Tue Dahl\n") == 0
+  expect Stdout.out == """
+    Day         Driving  Length  Visits in order ([Q] is quarantined)
+    Week 2 Tue   4h 11m  5h 11m  Alder > Birch
+    Week 4 Tue   1h 52m  2h 22m  Dahl
+
+    Old driving  9h 42m  on 3 days
+    New driving  6h 03m  on 2 days
+    Saved        3h 39m  (37%)
+    The old calendar isn't valid: Week 1 Mon is a day off.
+
+    Moved Alder from Week 1 Mon to Week 2 Tue (36-day wait, overdue)
+
+    """
+}
+
+test "the list follows the practice's order, has no marks, and can't be given control characters" {
+  practice = farms([
+    farm("Dahl", 0.0, 1.0, "twice_monthly", quarantined: true),
+    farm(`Elm\nWeek 1 Mon`, 0.0, 1.0, "twice_monthly", quarantined: true),
+    farm("Alder", 0.0, 1.0, "twice_monthly"),
+    farm("Fir", 0.0, 1.0, "twice_monthly"),
+  ])
+  typed = "Week 3 Tue Weir\u{1b}[2J [Q] > Alder\nWeek 1 Tue Alder > Dam > Dahl [Q]\nWeek 4 Mon Dahl"
+  expect run_keeping(practice, typed) == 0
+  expect Stdout.out.ends_with("""
+
+
+    Moved Dahl from Week 1 Tue, Week 4 Mon to Week 1 Tue, Week 3 Tue (8-day wait)
+    New Elm\u{fffd}Week 1 Mon on Week 1 Tue, Week 3 Tue
+    New Fir on Week 1 Tue, Week 3 Tue
+    Dropped Weir\u{fffd}[2J
+    Dropped Dam
+
+    """)
+}
+
+test "a kept calendar may have none of the practice's sites, or the practice none at all" {
+  entries: List<Text> = [farm("Alder", 0.0, 1.0)]
+  expect run_keeping(farms(entries[..each(0, 1)]), "Week 1 Mon Weir") == 0
+  expect Stdout.out.contains("Old driving  0h 00m  on 0 days")
+    and Stdout.out.ends_with("\nDropped Weir\n")
 }
 
 test "a malformed row is reported with its file and line" {

@@ -6,6 +6,7 @@ import ./calendar {
   route_driving,
 }
 import ./month { Day, month_days, weekday }
+import ./moves { has_moved, visit_days }
 import ./plan { Plan }
 import ./practice { Place, Practice }
 import ./rules { Breach, is_valid }
@@ -82,6 +83,34 @@ spec fn shows_comparison(rows: [List<Text>], plan: Plan) -> Bool {
       exact_driving(practice, plan.old_days),
       exact_driving(practice, plan.days),
     )
+}
+
+spec fn moved_sites(plan: Plan, end: Int) -> [Int] {
+  range_list(0, end).filter(place => {
+    0 <= place < plan.practice.sites.size and has_moved(plan.old_days, plan.days, place)
+  })
+}
+
+spec fn names_site(line: Str, practice: Practice, place: Int) -> Bool {
+  opaque
+  site = practice.sites.get(place) else return false
+  line.bytes.starts_with("Moved ".bytes + site.name.bytes + " from ".bytes)
+    or line.bytes.starts_with("New ".bytes + site.name.bytes + " on ".bytes)
+}
+
+// **The list names every site whose days changed, and no other.** The dropped names follow.
+spec fn shows_changes(rows: [List<Text>], plan: Plan, dropped: [Text]) -> Bool {
+  moved = moved_sites(plan, plan.practice.sites.size)
+  if moved.is_empty() and dropped.is_empty() {
+    return rows.size == 1 and rows[0].size == 1 and rows[0][0] == "No site's days change."
+  }
+
+  rows.size == moved.size + dropped.size
+    and (every row in rows { row.size == 1 })
+    and (every at, place in moved { names_site(rows[at][0], plan.practice, place) })
+    and every at, name in dropped {
+      rows[moved.size + at][0].bytes == "Dropped ".bytes + name.bytes
+    }
 }
 
 fn hours(minutes: Int) -> Text {
@@ -184,17 +213,64 @@ fn remark(plan: Plan) -> Text {
   }
 }
 
+fn day_names(days: [Day]) -> Text { days.map(day => day_name(day)).join(", ") }
+
+fn change_line(plan: Plan, place: Place) -> Text {
+  claim names_site(result, plan.practice, place)
+
+  name = plan.practice.sites[place].name
+  from = visit_days(plan.old_days, place)
+  to = visit_days(plan.days, place)
+  if from.is_empty() { return "New {name} on {day_names(to)}" }
+
+  wait = moves.wait(from, to) else panic("every site has a visit in a plan")
+  warning = if moves.is_on_time(plan.practice, plan.old_days, plan.days, place) {
+    ""
+  } else {
+    ", overdue"
+  }
+
+  "Moved {name} from {day_names(from)} to {day_names(to)} ({wait}-day wait{warning})"
+}
+
+fn change_rows(plan: Plan, dropped: [Text]) -> List<List<Text>> {
+  claim shows_changes(result, plan, dropped)
+
+  var rows = List<List<Text>>()
+  for place in 0..plan.practice.sites.size {
+    if moves.days_differ(plan.old_days, plan.days, place) { rows.push([change_line(plan, place)]) }
+  }
+
+  for name in dropped { rows.push(["Dropped {name}"]) }
+  if rows.is_empty() { rows.push(["No site's days change."]) }
+  rows
+}
+
+// It's a table of one column, so that a name is made safe to print just as it is in the calendar.
+fn phone_list(plan: Plan) -> Text {
+  claim if plan.keep is none { result == "" }
+  claim if plan.keep is some(keep) {
+    any unicode.format_table(rows, _) returned changes {
+      shows_changes(rows, plan, keep.calendar.dropped) and result == "\n{changes}"
+    }
+  }
+
+  keep = plan.keep else return ""
+  "\n{unicode.format_table(change_rows(plan, keep.calendar.dropped), [])}"
+}
+
 pub fn plan_text(plan: Plan) -> Text {
   claim any unicode.format_table(day_rows, _) returned days {
     shows_calendar(day_rows, plan.practice, plan.days)
       and any unicode.format_table(total_rows, _) returned totals {
-        shows_comparison(total_rows, plan) and result == "{days}\n{totals}{remark(plan)}"
+        shows_comparison(total_rows, plan)
+          and result == "{days}\n{totals}{remark(plan)}{phone_list(plan)}"
       }
   }
 
   days = calendar_table(plan.practice, plan.days)
   totals = unicode.format_table(comparison_rows(plan), [:left, :right])
-  "{days}\n{totals}{remark(plan)}"
+  "{days}\n{totals}{remark(plan)}{phone_list(plan)}"
 }
 
 pub fn breach_text(practice: Practice, days: Calendar, breach: Breach) -> Text {

@@ -1,6 +1,8 @@
 import json
 import ./helpers { Pond, calendar_of, practice_of, site }
+import ./kept { KeptCalendar }
 import ./month { Weekday }
+import ./plan { Keep }
 
 expect [hours(0), hours(65), hours(6000)] == ["0h 00m", "1h 05m", "100h 00m"]
 
@@ -158,4 +160,36 @@ test "whatever their names, the printed stops can't be misread" (sites: OddSites
 test "no name of three pieces can be misread, beside a plain one" {
   name: OddName = [each(Piece.all), each(Piece.all), each(Piece.all)]
   expect_readable_stops([([:word], false), (name, each(false, true))])
+}
+
+fn expect_round_trip(practice: Practice) {
+  plan = Plan(practice, effort: 3000)
+  if practice.sites.is_empty() { return }
+
+  keep = Keep { calendar: KeptCalendar.parse(practice, plan_text(plan)), move_limit: 0 }
+  again = Plan(practice, effort: 3000, keep: keep)
+  expect again.days == plan.days
+  expect plan_text(again).ends_with("this is the old one.\n\nNo site's days change.\n")
+}
+
+test "on any working week, a printout given back gives the same calendar" (
+  ponds: FewPonds,
+  week: Week,
+) {
+  sites = ponds.map(pond => site(pond.visits, pond.east / 3, pond.north / 3, pond.quarantined))
+  expect_round_trip(practice_of(sites, day_minutes: 1440, workdays: week))
+}
+
+test "whatever the names, a printout given back gives the same calendar" (sites: OddSites) {
+  expect_round_trip(accepted_practice(sites))
+}
+
+test "any name of three pieces is read back from a printed row, wherever it is in the row" {
+  name: OddName = [each(Piece.all), each(Piece.all), each(Piece.all)]
+  practice = accepted_practice([([:word], false), (name, each(false, true))])
+  var days = calendar.empty()
+  days[0] = List.filled_by(practice.sites.size, at => Place(at))
+  days[1] = days[0].reversed()
+  expect KeptCalendar.parse(practice, calendar_table(practice, days))
+    == KeptCalendar { days, dropped: [] }
 }
