@@ -46,22 +46,40 @@ pub fn Draft.remove(edit self, place: Place) {
   for day in 0..month_days { @days[day].retain(stop => stop != place) }
 }
 
-// Gives a site the pattern that adds the least cost. A tie goes to one that stays on the same
-// weekday, and is then settled by chance.
-pub fn Draft.add(edit self, practice: Practice, place: Place, choices: [Pattern], edit rng: Rng) {
+// Gives a site the pattern that adds the least cost. A tie goes to the favorite, then to one that
+// stays on the same weekday, and is then settled by chance.
+pub fn Draft.add(
+  edit self,
+  practice: Practice,
+  place: Place,
+  choices: [Pattern],
+  edit rng: Rng,
+  favorite: [Day] = [],
+) {
   require not choices.is_empty()
 
   detours = @days.map(route => shortest_detour(practice, route, place))
   costs = choices.map(pattern => {
     var cost = Cost {}
     for day in pattern { cost = cost.plus(detours[day].cost) }
-    (cost, pattern.any(day => day % 7 != pattern[0] % 7))
+    (cost, pattern != favorite, pattern.any(day => day % 7 != pattern[0] % 7))
   })
 
   least = costs.min() else panic("there's a cost for each choice")
   cheapest = List.filled_by(choices.size, at => at).filter(at => costs[at] == least)
   for day in choices[cheapest[rng.below(cheapest.size)]] {
     @days[day].insert(detours[day].position, place)
+  }
+}
+
+// Gives a site this pattern in place of the one that it has, whatever that costs.
+pub fn Draft.move(edit self, practice: Practice, place: Place, pattern: [Day]) {
+  for day in 0..month_days {
+    if not pattern.has(day) {
+      @days[day].retain(stop => stop != place)
+    } else if not @days[day].has(place) {
+      @days[day].insert(shortest_detour(practice, @days[day], place).position, place)
+    }
   }
 }
 

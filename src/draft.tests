@@ -53,3 +53,19 @@ test "overtime is worse than any driving" {
   expect Draft(calendar_of([[0, 14]])).cost(practice) == Cost { overtime: 10, driving: 200 }
   expect Cost { driving: 1_000_000 } < Cost { overtime: 1 }
 }
+
+test "a site gets its favorite days in a tie, but not if they take more driving" {
+  practice = practice_of([site(:twice_monthly, 90), site(:twice_monthly, 95)])
+  choices = patterns.acceptable(practice, :twice_monthly)
+  var alone = Draft(calendar.empty()), paired = Draft(calendar_of([[0, 14]])), rng = random.new(1)
+  alone.add(practice, 1, choices, edit rng, favorite: [3, 16])
+  paired.add(practice, 1, choices, edit rng, favorite: [3, 16])
+  expect alone.pattern_of(1) == [3, 16] and paired.pattern_of(1) == [0, 14]
+}
+
+test "a site can be moved to given days" {
+  practice = practice_of(List.filled(2, site(:twice_monthly, 90)))
+  var draft = Draft(calendar_of([[0, 14], [0, 14]]))
+  draft.move(practice, 1, [0, 15])
+  expect draft.days == calendar_of([[0, 14], [0, 15]])
+}

@@ -1,10 +1,11 @@
-// fish-vet [--effort N] [--keep CALENDAR] PRACTICE
+// fish-vet [--effort N] [--keep CALENDAR [--moves N]] PRACTICE
 import cli
 import glue
 import io
 import json
 import system
 import ./kept { BadRow, KeptCalendar, NoRows }
+import ./moves { MoveLimit }
 import ./old_planner { WrongAnswer }
 import ./plan { ForbiddenMove, Keep, NoValidCalendar, Plan, ReorderedDay }
 import ./practice { Practice, RepeatedName }
@@ -18,10 +19,11 @@ data Options {
   practice: cli.File,  // a JSON file with the sites and the working week
   effort: Effort = 1,  // search N times as long
   keep: cli.File?,     // start from this calendar, a saved printout or one typed by hand
-}
+  moves: MoveLimit?,   // let up to N of its settled sites get different days (default: 0)
+} where moves is none or keep is not none, "--moves needs --keep"
 
 Options is cli.Cli {
-  practice as "PRACTICE", effort as "--effort N", keep as "--keep CALENDAR"
+  practice as "PRACTICE", effort as "--effort N", keep as "--keep CALENDAR", moves as "--moves N"
 }
 
 data Failure { exit_code: u8, message: Text }
@@ -84,13 +86,14 @@ fn check_failure(reason: Str) -> Failure {
 }
 
 // The search only knowingly breaks the limit on a day's length. Any other breach is a fault.
-fn search_failure(practice: Practice, best: NoValidCalendar) -> Failure {
+fn search_failure(practice: Practice, best: NoValidCalendar, keep: Keep?) -> Failure {
   reason = report.breach_text(practice, best.days, best.breach)
   if best.breach is not :long_day(_) { return check_failure(reason) }
 
+  advice = keep.map(given => ". That's with --moves {given.move_limit}, and more may help") else ""
   Failure {
     exit_code: no_calendar,
-    message: "found no calendar that fits the working day. In the best one, {reason}",
+    message: "found no calendar that fits the working day. In the best one, {reason}{advice}",
   }
 }
 
@@ -99,7 +102,7 @@ fn make_plan(practice: Practice, effort: Effort, keep: Keep?) -> Plan {
     fail match e {
       glue.LibraryError(error) => planner_failure(error.message)
       WrongAnswer(answer) => planner_failure(answer.message)
-      NoValidCalendar(best) => search_failure(practice, best)
+      NoValidCalendar(best) => search_failure(practice, best, keep)
       ForbiddenMove(_) => check_failure("it moves too many settled sites, or makes one overdue")
       ReorderedDay(reordered) => {
         check_failure("{report.day_name(reordered.day)} isn't in the old planner's order")
@@ -112,7 +115,7 @@ fn run(options: Options) {
   practice = read_practice(options.practice)
   var keep: Keep? = none
   if options.keep is some(file) {
-    keep = Keep { calendar: read_kept(practice, file), move_limit: 0 }
+    keep = Keep { calendar: read_kept(practice, file), move_limit: options.moves else 0 }
   }
 
   text = report.plan_text(make_plan(practice, options.effort, keep))

@@ -212,10 +212,11 @@ fn farm(
     """
 }
 
-fn run_keeping(source: Str, calendar: Str) -> u8 {
+fn run_keeping(source: Str, calendar: Str, moves: Int? = none) -> u8 {
   Fs.files["practice.json"] = copy source.bytes
   Fs.files["calendar.txt"] = copy calendar.bytes
   Env.arguments = ["--keep", "calendar.txt", "practice.json"]
+  if moves is some(limit) { Env.arguments.push("--moves={limit}") }
   main()
 }
 
@@ -341,4 +342,85 @@ test "a kept calendar that's missing or isn't UTF-8 is reported" {
   Env.arguments = ["--keep", name, "practice.json"]
   expect main() == 2 and Stdout.out == ""
   expect Log.lines.size == 1 and Log.lines[0].contains(name)
+}
+
+test "--moves is refused without --keep, or out of range" {
+  Env.arguments = ["--moves", each("0", "1"), "practice.json"]
+  expect main() == 2 and Log.lines.any(line => line.contains("--moves needs --keep"))
+  expect run_keeping(valley, "Week 1 Tue Far Lake", moves: each(-1, 1001)) == 2 and Stdout.out == ""
+}
+
+fn three_neighbors(visits: Str) -> Text {
+  farms([
+    farm("Alder", 0.0, 1.0, visits),
+    farm("Birch", 0.1, 1.1, visits),
+    farm("Cedar", 0.25, 1.05, visits),
+  ])
+}
+
+test "one site moves to join two, however many may move" {
+  typed = "Week 1 Mon Cedar\nWeek 1 Tue Alder > Birch\nWeek 3 Mon Cedar\nWeek 3 Tue Alder > Birch\n"
+  expect run_keeping(three_neighbors("twice_monthly"), typed, moves: each(1, 1000)) == 0
+  expect Stdout.out == """
+    Day         Driving  Length  Visits in order ([Q] is quarantined)
+    Week 1 Tue   4h 27m  5h 57m  Alder > Birch > Cedar
+    Week 3 Tue   4h 27m  5h 57m  Alder > Birch > Cedar
+
+    Old driving  16h 26m  on 4 days
+    New driving   8h 54m  on 2 days
+    Saved         7h 32m  (45%)
+
+    Moved Cedar from Week 1 Mon, Week 3 Mon to Week 1 Tue, Week 3 Tue (15-day wait)
+
+    """
+}
+
+test "two sites move to join one that would be overdue if it joined them" {
+  typed = "Week 1 Tue Cedar\nWeek 3 Mon Alder > Birch\n"
+  expect run_keeping(three_neighbors("monthly"), typed, moves: 2) == 0
+  expect Stdout.out == """
+    Day         Driving  Length  Visits in order ([Q] is quarantined)
+    Week 1 Tue   4h 27m  5h 57m  Alder > Birch > Cedar
+
+    Old driving  8h 13m  on 2 days
+    New driving  4h 27m  on 1 day
+    Saved        3h 46m  (45%)
+
+    Moved Alder from Week 3 Mon to Week 1 Tue (15-day wait)
+    Moved Birch from Week 3 Mon to Week 1 Tue (15-day wait)
+
+    """
+}
+
+fn run_with_a_long_day(moves: Int?) -> u8 {
+  practice = farms([
+    farm("Alder", 0.0, 1.0, minutes: 200),
+    farm("Birch", 0.1, 1.1, minutes: 60),
+    farm("Cedar", 0.25, 1.05, minutes: 60),
+  ])
+  run_keeping(practice, "Week 1 Tue Cedar\nWeek 2 Mon Alder > Birch\n", moves)
+}
+
+test "a kept day that's too long can't be mended without a move" {
+  expect run_with_a_long_day(none) == 1 and Stdout.out == ""
+  [line] = Log.lines else panic("expected one message")
+  expect line.starts_with("fish-vet: found no calendar that fits the working day. In the best one,")
+  expect line.ends_with("too long, with Alder > Birch. That's with --moves 0, and more may help")
+}
+
+test "one move mends a kept day that's too long" {
+  expect run_with_a_long_day(1) == 0
+  expect Stdout.out == """
+    Day         Driving  Length  Visits in order ([Q] is quarantined)
+    Week 1 Tue   4h 22m  6h 22m  Cedar > Birch
+    Week 2 Mon   3h 44m  7h 04m  Alder
+
+    Old driving  8h 13m  on 2 days
+    New driving  8h 06m  on 2 days
+    Saved        0h 07m  (1%)
+    The old calendar isn't valid: Week 2 Mon is 0h 31m too long, with Alder > Birch.
+
+    Moved Birch from Week 2 Mon to Week 1 Tue (22-day wait)
+
+    """
 }

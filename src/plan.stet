@@ -56,7 +56,7 @@ pub fn Plan.new(practice: Practice, effort: Int, keep: Keep? = none) -> Plan {
     none => old_planner.old_calendar(practice)
   }
 
-  proposal = search.improve(practice, old_days, effort, keep is not none)
+  proposal = search.improve(practice, old_days, effort, keep?.move_limit)
   plan = Plan.choose(practice, old_days, proposal, keep)
   if old_planner.find_reordered_day(practice, plan.days) is some(day) { fail ReorderedDay { day } }
   plan

@@ -2,9 +2,10 @@
 // each the pattern that now suits it best. Moving one site at a time wouldn't do, since a distant
 // trip is only saved when all the neighbors leave it together.
 import random { Rng }
-import ./calendar { Calendar, Route }
+import ./calendar { Calendar, Route, day_length }
 import ./draft { Cost, Draft }
 import ./month { Frequency, month_days }
+import ./moves { MoveLimit }
 import ./old_planner
 import ./patterns { Pattern }
 import ./practice { Place, Practice }
@@ -16,10 +17,27 @@ const effort_per_round = 300
 
 const most_neighbors_moved = 12
 
+// A part of the search. Both are percentages: of the whole effort, and of an average trip, which is
+// how much driving a round may add at first.
+data Stage { share: Int, boldness: Int }
+
+const fresh_stages: List<Stage> = [Stage { share: 100, boldness: 100 }]
+
+// A kept calendar is often nearly right, and a bold search soon strays too far to find the few
+// moves that it needs. So a careful stage comes first, and another polishes the best calendar at
+// the end.
+const kept_stages: List<Stage> = [
+  Stage { share: 30, boldness: 10 },
+  Stage { share: 45, boldness: 100 },
+  Stage { share: 25, boldness: 10 },
+]
+
 type Search {
   practice: read Practice,
-  choices: List<List<Pattern>>,  // for each site
-  // for each site that may move, the nearest that may, itself first
+  move_limit: MoveLimit?,             // none unless the old calendar is kept
+  settled_days: Map<Place, Pattern>,  // each settled site's days in the kept calendar
+  choices: List<List<Pattern>>,       // for each site
+  // for each site that may move, the nearest ones that may, starting with itself
   neighborhoods: List<List<Place>>,
   // the old planner's answers, by their sorted stops
   known_routes: Map<List<Place>, Route> = Map(),
@@ -29,31 +47,43 @@ type Search {
 
 // Returns the best calendar that it finds, starting from the old one. Every site gets an acceptable
 // pattern, and every day is in the old planner's order, but some days may still be too long.
-// If the old calendar is kept, its settled sites stay on their days.
+// With a limit, at most that many settled sites move, and none is made overdue.
 pub fn improve(
   practice: Practice,
   old_days: Calendar,
   effort: Int,
-  is_kept: Bool = false,
+  move_limit: MoveLimit? = none,
 ) -> Calendar {
   old_draft = Draft(old_days)
-  acceptable = Frequency.all.map(frequency => patterns.acceptable(practice, frequency))
-  choices = all_sites(practice).map(place => {
-    all_patterns = acceptable[Int(practice.sites[place].visits)]
-    old_pattern = old_draft.pattern_of(place)
-    if is_kept and all_patterns.has(old_pattern) { [old_pattern] } else { all_patterns }
-  })
+  var search = Search(practice, old_draft, move_limit)
+  var best = search.with_acceptable_patterns(old_draft)
+  if search.neighborhoods.is_empty() { return best.days }
 
-  movable = all_sites(practice)
-    .filter(place => choices[place] != [old_draft.pattern_of(place)] or not is_kept)
-  var search = Search {
-    practice,
-    choices,
-    neighborhoods: movable.map(place => neighborhood(practice, movable, place)),
+  for stage in if move_limit is none { fresh_stages } else { kept_stages } {
+    best = search.best_from(best, effort * stage.share / 100, stage.boldness)
+    search.effort_spent = 0
   }
 
-  start = search.with_acceptable_patterns(old_draft)
-  if movable.is_empty() { start.days } else { search.best_from(start, effort).days }
+  search.without_needless_moves(best).days
+}
+
+fn Search.new(practice: Practice, old_draft: Draft, move_limit: MoveLimit?) -> Search {
+  acceptable = Frequency.all.map(frequency => patterns.acceptable(practice, frequency))
+  var choices = practice.sites.map(site => acceptable[Int(site.visits)])
+  var settled_days = Map<Place, Pattern>()
+  for place, site in practice.sites {
+    old_pattern = old_draft.pattern_of(place)
+    if move_limit is none or not choices[place].has(old_pattern) { continue }
+
+    settled_days[place] = old_pattern
+    choices[place].retain(pattern => {
+      moves.wait(old_pattern, pattern) is some(wait) and wait <= site.visits.longest_gap
+    })
+  }
+
+  movable = all_sites(practice).filter(place => move_limit != 0 or not settled_days.has(place))
+  neighborhoods = movable.map(place => neighborhood(practice, movable, place))
+  Search { practice, move_limit, settled_days, choices, neighborhoods }
 }
 
 fn all_sites(practice: Practice) -> List<Place> { List.filled_by(practice.sites.size, at => at) }
@@ -65,7 +95,7 @@ fn neighborhood(practice: Practice, places: [Place], center: Place) -> List<Plac
 
 fn Search.with_acceptable_patterns(edit self, old_draft: Draft) -> Draft {
   misfits =
-    all_sites(@practice).filter(place => { not @choices[place].has(old_draft.pattern_of(place)) })
+    all_sites(@practice).filter(place => not @choices[place].has(old_draft.pattern_of(place)))
 
   var draft = old_draft
   @move_sites(edit draft, misfits)
@@ -73,7 +103,7 @@ fn Search.with_acceptable_patterns(edit self, old_draft: Draft) -> Draft {
   draft
 }
 
-fn Search.best_from(edit self, start: Draft, effort: Int) -> Draft {
+fn Search.best_from(edit self, take start: Draft, effort: Int, boldness: Int) -> Draft {
   var current = start, current_cost = start.cost(@practice)
   var best = start, best_cost = current_cost
   home = @practice.home()
@@ -83,7 +113,7 @@ fn Search.best_from(edit self, start: Draft, effort: Int) -> Draft {
   while @effort_spent < effort {
     // To get out of a dead end, a round may add some driving, but less as the effort runs out. It
     // may add overtime too, until a calendar is found that has none.
-    allowance = @rng.between(0, average_trip * (effort - @effort_spent) / effort)
+    allowance = @rng.between(0, average_trip * boldness / 100 * (effort - @effort_spent) / effort)
     limit = Cost {
       overtime: if best_cost.overtime == 0 { 0 } else { current_cost.overtime + allowance },
       driving: current_cost.driving + allowance,
@@ -92,17 +122,30 @@ fn Search.best_from(edit self, start: Draft, effort: Int) -> Draft {
     @effort_spent += effort_per_round
 
     var draft = current
-    @move_sites(edit draft, @pick_sites(current))
-    if draft.cost(@practice) > limit { continue }
+    picked = if @move_limit is some(move_limit) {
+      @pick_within_limit(edit draft, move_limit)
+    } else {
+      @pick_sites(current)
+    }
 
-    // The estimate only says that it's worth asking. The vet drives the old planner's order.
+    // The estimate only says that it's worth asking. The vet drives the old planner's order. When
+    // few sites may move, the same estimates keep coming up, so some rounds don't go by them.
+    if @move_limit is not none and not picked.is_empty() and @rng.chance(0.05) {
+      pattern = @rng.choice(@choices[picked[0]]) else panic("every site has a pattern")
+      draft.move(@practice, picked[0], pattern)
+      @move_sites(edit draft, picked[1..])
+    } else {
+      @move_sites(edit draft, picked)
+      if draft.cost(@practice) > limit { continue }
+    }
+
     @order_changed_days(edit draft, current)
     cost = draft.cost(@practice)
     if cost > limit { continue }
 
     current = draft
     current_cost = cost
-    if cost < best_cost {
+    if (cost, @moved_sites(current).size) < (best_cost, @moved_sites(best).size) {
       best = current
       best_cost = cost
     }
@@ -122,6 +165,61 @@ fn Search.pick_sites(edit self, draft: Draft) -> List<Place> {
   copy neighbors[..@rng.between(1, neighbors.size)]
 }
 
+// Picks neighbors that share a day, since a few moves can only save a trip if they all leave it. A
+// day that's too long is picked more often, as moves from the others can't shorten it.
+fn Search.pick_from_one_day(edit self, draft: Draft) -> List<Place> {
+  long_days = draft.days.filter(route => day_length(@practice, route) > @practice.day_minutes)
+  route = if @rng.chance(0.5) and @rng.choice(long_days) is some(long_day) {
+    long_day
+  } else {
+    movable = @neighborhoods[@rng.below(@neighborhoods.size)][0]
+    day = @rng.choice(draft.pattern_of(movable)) else panic("every site has a visit")
+    draft.days[day]
+  }
+
+  neighbors = neighborhood(@practice, route, route[@rng.below(route.size)])
+  copy neighbors[..@rng.between(1, neighbors.size)]
+}
+
+// Picks sites that can all move without passing the limit. It may put others back to make room.
+fn Search.pick_within_limit(edit self, edit draft: Draft, move_limit: MoveLimit) -> List<Place> {
+  var picked = if @rng.chance(0.5) { @pick_from_one_day(draft) } else { @pick_sites(draft) }
+  moved = @moved_sites(draft)
+  unmoved = picked.filter(place => @settled_days.has(place) and not moved.has(place))
+  excess = moved.size + unmoved.size - move_limit
+  if excess <= 0 { return picked }
+
+  others = moved.filter(place => not picked.has(place))
+  returning = @rng.sample(others, @rng.between(0, min(excess, others.size)))
+  for place in returning { draft.move(@practice, place, @settled_days[place]) }
+
+  staying = unmoved.last_items(excess - returning.size)
+  picked.retain(place => not staying.has(place))
+  picked
+}
+
+// The settled sites that aren't on their old days.
+fn Search.moved_sites(self, draft: Draft) -> List<Place> {
+  @settled_days.keys()
+    .filter(place => @settled_days[place].any(day => not draft.days[day].has(place)))
+}
+
+// Puts back each settled site that saves nothing by moving. That may make another's move needless.
+fn Search.without_needless_moves(edit self, start: Draft) -> Draft {
+  var best = start
+  loop {
+    moved = @moved_sites(best)
+    for place in moved {
+      var draft = best
+      draft.move(@practice, place, @settled_days[place])
+      @order_changed_days(edit draft, best)
+      if draft.cost(@practice) <= best.cost(@practice) { best = draft }
+    }
+
+    if @moved_sites(best) == moved { return best }
+  }
+}
+
 fn Search.move_sites(edit self, edit draft: Draft, take places: List<Place>) {
   for place in places { draft.remove(place) }
 
@@ -131,7 +229,15 @@ fn Search.move_sites(edit self, edit draft: Draft, take places: List<Place>) {
     places.sort_by(place => -@practice.sites[place].visits.visits)
   }
 
-  for place in places { draft.add(@practice, place, @choices[place], edit @rng) }
+  for place in places {
+    draft.add(
+      @practice,
+      place,
+      @choices[place],
+      edit @rng,
+      favorite: @settled_days.get(place) else [],
+    )
+  }
 }
 
 fn Search.order_changed_days(edit self, edit draft: Draft, before: Draft) {

@@ -105,7 +105,7 @@ test "a very full month is fitted" {
 
 test "in a kept calendar, only the sites that aren't settled get new days" {
   practice = practice_of(List.filled(4, site(:monthly, 50)) + [site(:monthly, -50)])
-  days = improve(practice, calendar_of([[0], [1], [], [5], [2, 3]]), small_effort, is_kept: true)
+  days = improve(practice, calendar_of([[0], [1], [], [5], [2, 3]]), small_effort, move_limit: 0)
   expect rules.find_breach(practice, days) is none
   expect days[0].has(0) and days[1].has(1) and calendar.driving(practice, days) == 300
 }
