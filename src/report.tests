@@ -3,6 +3,7 @@ import ./helpers { Pond, calendar_of, practice_of, site }
 import ./kept { KeptCalendar }
 import ./month { Weekday }
 import ./plan { Keep }
+import ./patterns
 
 expect [hours(0), hours(65), hours(6000)] == ["0h 00m", "1h 05m", "100h 00m"]
 
@@ -192,4 +193,59 @@ test "any name of three pieces is read back from a printed row, wherever it is i
   days[1] = days[0].reversed()
   expect KeptCalendar.parse(practice, calendar_table(practice, days))
     == KeptCalendar { days, dropped: [] }
+}
+
+// Each site has a pattern that suits it, or else any days at all.
+type KeptPonds = List<(Pond, u8, Set<Day>?)> where it.size <= 6
+
+fn spelled_days(days: [Int]) -> Text { days.map(day => day_name(Day(day))).join(", ") }
+
+// This compares the two calendars as the vet would, from their text.
+test "the list has just the changes, and few settled sites move, none overdue" (
+  ponds: KeptPonds,
+  allowed: u8,
+) {
+  sites =
+    ponds.map(((pond, _, _)) => site(pond.visits, pond.east / 3, pond.north / 3, pond.quarantined))
+  practice = practice_of(sites, day_minutes: 1440)
+  suitable = sites.map(site => patterns.acceptable(practice, site.visits))
+  old_visits = List.filled_by(ponds.size, place => {
+    (_, choice, any_days) = ponds[place]
+    any_days.map(days => days.keys().sorted()) else suitable[place][choice % suitable[place].size]
+  })
+
+  limit = allowed % 4
+  keep = Keep {
+    calendar: KeptCalendar { days: calendar_of(old_visits), dropped: [] },
+    move_limit: limit,
+  }
+
+  parts =
+    plan_text(Plan(practice, effort: 9000, keep: keep)).split_text("\n\n").map(part => "{part}")
+  rows = parts[0].lines()[1..].map(line => read_line(line))
+
+  var expected = List<Text>(), settled_moves = 0
+  for place, visits in old_visits {
+    name = "Pond {place}"
+    from = visits.map(day => Int(day))
+    to = rows.filter(((_, stops)) => stops.has(name) or stops.has("{name} [Q]")).map(row => row.0)
+    if to == from { continue }
+    last = from.last() else {
+      expected.push("New {name} on {spelled_days(to)}")
+      continue
+    }
+
+    wait = 28 - last + to[0]
+    is_overdue = wait > [8, 16, 28][Int(sites[place].visits)]
+    note = if is_overdue { "{wait}-day wait, overdue" } else { "{wait}-day wait" }
+    expected.push("Moved {name} from {spelled_days(from)} to {spelled_days(to)} ({note})")
+    if suitable[place].has(visits) {
+      settled_moves += 1
+      expect not is_overdue
+    }
+  }
+
+  expect settled_moves <= limit
+  expect parts[2]
+    == if expected.is_empty() { "No site's days change.\n" } else { expected.join("\n") + "\n" }
 }

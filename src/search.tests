@@ -69,12 +69,7 @@ test "the search keeps the rules and the old ordering, and adds no driving" (pon
 
 // Tries every way to give the remaining sites their patterns.
 fn least_driving(practice: Practice, chosen: List<List<Day>>) -> Int? {
-  next = practice.sites.get(chosen.size) else {
-    days: Calendar = calendar_of(chosen).map(stops => old_planner.order_day(practice, stops))
-    if rules.find_breach(practice, days) is not none { return none }
-    return calendar.driving(practice, days)
-  }
-
+  next = practice.sites.get(chosen.size) else return valid_driving(practice, chosen)
   choices = patterns.acceptable(practice, next.visits)
   choices.filter_map(pattern => least_driving(practice, chosen + [pattern])).min()
 }
@@ -108,4 +103,103 @@ test "in a kept calendar, only the sites that aren't settled get new days" {
   days = improve(practice, calendar_of([[0], [1], [], [5], [2, 3]]), small_effort, move_limit: 0)
   expect rules.find_breach(practice, days) is none
   expect days[0].has(0) and days[1].has(1) and calendar.driving(practice, days) == 300
+}
+
+// Returns a calendar's driving, with each day in the old planner's order, if it's valid.
+fn valid_driving(practice: Practice, days_by_site: [List<Day>]) -> Int? {
+  days: Calendar = calendar_of(days_by_site).map(stops => old_planner.order_day(practice, stops))
+  if rules.find_breach(practice, days) is none { calendar.driving(practice, days) } else { none }
+}
+
+// Tries every way to give the remaining sites their patterns, and returns the least driving and
+// then the fewest moves. Each site is either settled or new.
+fn best_within(
+  practice: Practice,
+  kept: [List<Day>],
+  limit: Int,
+  chosen: List<List<Day>>,
+) -> (Int, Int)? {
+  move_count = count_moves(kept, chosen)
+  if move_count > limit { return none }
+  next =
+    practice.sites.get(chosen.size) else return (try valid_driving(practice, chosen), move_count)
+
+  on_time = patterns.acceptable(practice, next.visits).filter(pattern => {
+    kept[chosen.size].last().map(last => 28 - last + pattern[0] <= next.visits.longest_gap)
+      else true
+  })
+
+  on_time.filter_map(pattern => best_within(practice, kept, limit, chosen + [pattern])).min()
+}
+
+fn count_moves(kept: [List<Day>], chosen: [List<Day>]) -> Int {
+  List
+    .filled_by(chosen.size, at => at)
+    .count(at => not kept[at].is_empty() and chosen[at] != kept[at])
+}
+
+fn any_patterns(practice: Practice, edit rng: Rng) -> List<List<Day>> {
+  practice.sites.map(site => {
+    rng.choice(patterns.acceptable(practice, site.visits)) else panic("there's always a pattern")
+  })
+}
+
+// Keeps a calendar, and returns each site's new days.
+fn improve_kept(
+  practice: Practice,
+  kept: [List<Day>],
+  limit: MoveLimit,
+  effort: Int,
+) -> List<List<Day>> {
+  days = improve(practice, old_planner.order_days(practice, calendar_of(kept)), effort, limit)
+  all_sites(practice).map(place => moves.visit_days(days, place))
+}
+
+test "on small practices, it finds the least driving within the limit, and then the fewest moves" {
+  var rng = random.new(each(0..8))
+  frequencies: List<Frequency> = [:weekly, :twice_monthly, :monthly, :monthly]
+  sites = frequencies.map(visits => {
+    site(visits, rng.between(-90, 90), rng.between(-90, 90), rng.chance(0.3))
+  })
+
+  practice = practice_of(sites, day_minutes: 360, workdays: [:mon, :wed])
+  var kept = any_patterns(practice, edit rng)
+  if rng.chance(0.5) { kept[rng.below(kept.size)].clear() }
+  limit = each(0, 1, 2, 4)
+  chosen = improve_kept(practice, kept, limit, 10 * small_effort)
+  expect valid_driving(practice, chosen).map(driving => (driving, count_moves(kept, chosen)))
+    == best_within(practice, kept, limit, [])
+}
+
+// The effort is so small that the search stops with many moves that save nothing.
+test "no settled site moves if it could go back alone" (ponds: FewPonds, seed: u8, limit: u8) {
+  var rng = random.new(seed)
+  practice = practice_of(sites_of(ponds), day_minutes: 900)
+  kept = any_patterns(practice, edit rng)
+  chosen = improve_kept(practice, kept, limit, effort: 3000)
+  driving = valid_driving(practice, chosen) else return
+  for place, old_pattern in kept {
+    if chosen[place] == old_pattern { continue }
+    var put_back = copy chosen
+    put_back[place] = old_pattern
+    if valid_driving(practice, put_back) is some(other) { expect other > driving }
+  }
+}
+
+test "putting one site back can let an earlier one go back too" {
+  // Site 0 can't return to day 1 until site 1 has left it, since no two sites fit in a day.
+  practice = practice_of(List.filled(2, site(:monthly, 100)), day_minutes: 230)
+  old_draft = Draft(calendar_of([[1], [2]]))
+  var search = Search(practice, old_draft, 2)
+  expect search.without_needless_moves(Draft(calendar_of([[0], [1]]))).days == old_draft.days
+}
+
+// On days this long, the old planner's order often differs from the estimate.
+test "a new site gets the day that's best in the old planner's order" {
+  var rng = random.new(each(0..40))
+  sites = List.filled_by(25, _ => site(:monthly, rng.between(-60, 60), rng.between(-60, 60)))
+  practice = practice_of(sites, day_minutes: 1440, workdays: [:mon])
+  kept: List<List<Day>> = List.filled_by(25, at => if at < 24 { [Day(at % 4 * 7)] } else { [] })
+  least = [0, 7, 14, 21].filter_map(day => valid_driving(practice, kept[..24] + [[Day(day)]])).min()
+  expect valid_driving(practice, improve_kept(practice, kept, 0, 3 * small_effort)) == least
 }
