@@ -35,8 +35,10 @@ const output_lost: u8 = 4
 
 // **What's printed is a plan for the file that was named,** and nothing else prints a calendar.
 claim before io.write_stdout(text) {
-  any Plan.new(practice, _, _) returned plan {
-    is_from_named_file(practice) and text == report.plan_text(plan).bytes
+  any Plan.new(practice, _, keep) returned plan {
+    is_from_named_file(practice)
+      and is_from_options(practice, keep)
+      and text == report.plan_text(plan).bytes
   }
 }
 
@@ -50,6 +52,28 @@ spec fn is_from_named_file(practice: Practice) -> Bool {
           source == contents and identical(parsed, practice)
         }
     }
+  }
+}
+
+// A calendar is kept just when --keep names one, and then with the limit that --moves gave.
+spec fn is_from_options(practice: Practice, keep: Keep?) -> Bool {
+  any cli.read<Options>(_, _, _, _, _) returned options {
+    match (options.keep, keep) {
+      (some(file), some(given)) => {
+        given.move_limit == (options.moves else 0) and is_read_from(file, practice, given.calendar)
+      }
+      (none, none) => true
+      else => false
+    }
+  }
+}
+
+spec fn is_read_from(file: cli.File, practice: Practice, calendar: KeptCalendar) -> Bool {
+  any io.read_text(path, _) returned contents {
+    path == file.path()
+      and any KeptCalendar.parse(known, text) returned parsed {
+        identical(known, practice) and text == contents and parsed == calendar
+      }
   }
 }
 

@@ -66,6 +66,26 @@ pub spec fn keeps_move_limit(
     }
 }
 
+// No farmer is phoned for nothing. If the old calendar is valid and no moves are allowed, every
+// site keeps its days.
+pub proof fn nobody_is_disturbed(
+  practice: Practice,
+  old_days: [Route],
+  days: [Route],
+  place: Place,
+) {
+  require rules.is_valid(practice, old_days), keeps_move_limit(practice, old_days, days, 0)
+  require place < practice.sites.size
+  claim not has_moved(old_days, days, place)
+
+  prove is_settled(practice, old_days, place)
+  prove range_list(0, practice.sites.size)[place] == place
+  prove not is_settled_move(practice, old_days, days, place)
+  prove not has_moved(old_days, days, place) by {
+    unfold is_settled_move(practice, old_days, days, place)
+  }
+}
+
 pub fn is_within_limit(practice: Practice, old_days: Calendar, days: Calendar, limit: Int) -> Bool {
   claim result == keeps_move_limit(practice, old_days, days, limit)
 
