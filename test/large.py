@@ -71,14 +71,16 @@ def old_driving(workdays):
     return sum(route_driving(in_old_order(SITES[at] for at in day)) for day in days)
 
 
-def check_plan(workdays, extra_fields):
+def run(extra_fields, *options):
     with open("practice.json", "w") as file:
         practice = {"home": HOME, "speed_kmh": SPEED_KMH, "day_minutes": DAY_MINUTES}
         json.dump({**practice, **extra_fields, "sites": SITES}, file)
 
-    output = subprocess.check_output([os.environ["PROGRAM"], "practice.json"], text=True)
-    calendar, comparison = output.split("\n\n")
+    return subprocess.check_output([os.environ["PROGRAM"], *options, "practice.json"], text=True)
 
+
+def check_calendar(calendar, workdays):
+    """Returns each site's days, and the month's driving."""
     sites = {site["name"]: site for site in SITES}
     visit_days = {name: [] for name in sites}
     total_driving = 0
@@ -105,12 +107,55 @@ def check_plan(workdays, extra_fields):
         gaps = [later - day for day, later in zip(days, days[1:] + [days[0] + 28])]
         assert all(shortest <= gap <= longest for gap in gaps), (name, days)
 
+    return visit_days, total_driving
+
+
+def check_plan(workdays, extra_fields):
+    output = run(extra_fields)
+    calendar, comparison = output.split("\n\n")
+    _, total_driving = check_calendar(calendar, workdays)
+
     old, new, saved = printed_minutes(comparison)[:3]
     assert old == old_driving(workdays), comparison
     assert new == total_driving and saved == old - new, comparison
     assert new < 0.6 * old, comparison
+    return output
+
+
+def day_names(days):
+    return ", ".join(f"Week {day // 7 + 1} {WEEKDAYS[day % 7]}" for day in days)
+
+
+def check_keeping(printout, limit):
+    """Gives a printout back, first as it is, and then after some edits to the practice."""
+    Path("calendar.txt").write_text(printout)
+    old_calendar = printout.split("\n\n")[0]
+    calendar, _, changes = run({}, "--keep", "calendar.txt").split("\n\n")
+    assert calendar == old_calendar and changes == "No site's days change.\n"
+
+    old_days, _ = check_calendar(old_calendar, WEEKDAYS[:5])
+    for site in SITES[:5]:
+        site["quarantined"] = not site["quarantined"]
+    SITES[5]["name"] = "New Pond"
+
+    calendar, _, changes = run({}, "--keep", "calendar.txt", "--moves", str(limit)).split("\n\n")
+    new_days, _ = check_calendar(calendar, WEEKDAYS[:5])
+    expected = []
+    for site in SITES:
+        name = site["name"]
+        before, after = old_days.get(name), new_days[name]
+        if before is None:
+            expected.append(f"New {name} on {day_names(after)}")
+        elif before != after:
+            wait = 28 - before[-1] + after[0]
+            assert wait <= VISITS_AND_GAPS[site["visits"]][2], name
+            expected.append(f"Moved {name} from {day_names(before)} to {day_names(after)} ({wait}-day wait)")
+
+    assert changes.splitlines() == [*expected, "Dropped Pond 5"], changes
+    assert 0 < sum(line.startswith("Moved") for line in expected) <= limit, changes
 
 
 SITES = make_sites(200)
-check_plan(WEEKDAYS[:5], {})
+printout = check_plan(WEEKDAYS[:5], {})
 check_plan(WEEKDAYS[2:], {"workdays": ["wed", "thu", "fri", "sat", "sun"]})
+check_keeping(printout, limit=20)
