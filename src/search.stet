@@ -25,11 +25,11 @@ const fresh_stages: List<Stage> = [Stage { share: 100, boldness: 100 }]
 
 // A kept calendar is often nearly right, and a bold search soon strays too far to find the few
 // moves that it needs. So a careful stage comes first, and another polishes the best calendar at
-// the end.
+// the end. The rest of the effort is left for putting back needless moves.
 const kept_stages: List<Stage> = [
-  Stage { share: 30, boldness: 10 },
-  Stage { share: 45, boldness: 100 },
   Stage { share: 25, boldness: 10 },
+  Stage { share: 40, boldness: 100 },
+  Stage { share: 20, boldness: 10 },
 ]
 
 type Search {
