@@ -23,13 +23,43 @@ New driving  29h 15m  on 8 days
 Saved        35h 43m  (54%)
 ```
 
-The 25 sites of the sample take about a second, and 300 take about ten. The search may miss the best
+The 24 sites of the sample take about a second, and 300 take about ten. The search may miss the best
 calendar, or on a very full month any that fits. `--effort 10` searches ten times as long.
 
 It exits with 1 if it finds no calendar that fits the working day, 2 for a bad file or option, 3 if
 the old planner raises an error or a calendar fails its check, and 4 if the output can't be written.
 If the Python is killed, or answers with something other than a list of the right kind, the program
 stops with 101.
+
+## Keeping your calendar
+A fresh search moves most sites, even after a small edit. To keep the days that the farmers already
+have, save the printout, and give it back when the practice changes:
+
+    tmp/main practice.json > calendar.txt
+    tmp/main --keep calendar.txt --moves 2 practice.json > new-calendar.txt
+
+Save to a new name, since `>` empties its file before the program can read it. The kept calendar
+takes the old planner's place in the comparison, and the output ends with who to phone:
+
+```text
+Moved Cedar from Week 1 Mon, Week 3 Mon to Week 1 Tue, Week 3 Tue (15-day wait)
+Moved Alder from Week 1 Mon to Week 2 Tue (36-day wait, overdue)
+New Dahl on Week 2 Tue
+Dropped Old Mill
+```
+
+- A site is *settled* if its old days have the right count and gaps and no day off. At most `--moves`
+  settled sites (0 to 1000, default 0) get different days. Within that, the search seeks the least
+  driving, and then the fewest moves. If a day has become too long, it may need more moves.
+- Any other site, including a new one, may get any acceptable days, and doesn't count.
+- The new calendar starts when the old one's four weeks end. A *wait* runs from a site's last old
+  visit to its first new one, and is overdue if it's longer than the site's longest gap. A settled
+  site is never made overdue, but another may be.
+
+You can also type the calendar by hand, with a row for each day, as in `Week 2 Tue Alder > Birch`.
+Lines that don't begin with "Week" are ignored. So are case, extra spaces, the printed times, the
+order of the names and any `[Q]`. Names that aren't in the practice are dropped. A file is refused if
+it has no rows, a malformed row, two rows for a day, or a name twice in a row.
 
 ## The practice file
 ```json
@@ -61,16 +91,20 @@ stops with 101.
 **Checked on every run.** A calendar is only printed if it's valid: every site gets exactly its
 visits, with acceptable gaps even across the month's end, no clean site follows a quarantined one on
 the same day, days off are free, and no day is too long. The old planner is then asked about each of
-its days again, and has to give the same order.
+its days again, and has to give the same order. With `--keep`, it's also checked that at most `--moves`
+settled sites have different days, and that none of them is overdue.
 
 **Proved,** whatever the search and the Python return:
-- The check of validity accepts exactly the valid calendars. No calendar is printed without passing
-  both checks.
+- The check of validity accepts exactly the valid calendars. The check of moves accepts exactly those
+  that keep the limit and make no settled site overdue. No calendar is printed without passing all
+  of its checks.
 - When that check finds a day too long, the day is too long, and no day of that calendar is longer.
 - If the old calendar is valid, the plan has no more driving than it. The two are compared on every
   run, and the old one is kept unless the new one is valid and shorter.
 - The old calendar has the days and the orders that the Python answered, when it was given this
-  practice's visits, workdays, drives and quarantines.
+  practice's visits, workdays, drives and quarantines. With `--keep`, its days are instead those that
+  were read from the named file, and the limit is the one that `--moves` gave.
+- If a kept calendar is valid and no moves are allowed, every site keeps its days.
 - As a valid calendar repeats, through any number of months, no site waits longer than its longest
   gap, or is seen on two days that are closer than its shortest.
 - The plan is for the sites, home, speed and working week that were read from the named file.
@@ -81,16 +115,22 @@ its days again, and has to give the same order.
   quarantined one.
 - The comparison has the old calendar's driving, the new one's and their difference. It says that the
   old calendar isn't valid exactly when it isn't.
+- The list of who to phone has a line that names each site whose days changed, in the practice's
+  order, then one for each dropped name that was read, and no others. If there are none, it says so.
+  Without `--keep`, there's no list.
 - Apart from its help, the command prints nothing else on standard output. If it accepts its command
   line and exits with 0, all of that text was written.
 
-**Where the proofs stop.** They start from the values that the JSON reader returns, and from the
-answers that come back from Python. They end at the cells that are given to the library that lines
-up the columns. They say what's true of a calendar that's printed, and not that one will be found,
-or that the program can't crash.
+**Where the proofs stop.** They start from the values that the readers of the JSON and of the kept
+calendar return, and from the answers that come back from Python. They end at the cells that are
+given to the library that lines up the columns. They say what's true of a calendar that's printed,
+and not that one will be found, or that the program can't crash.
 
 **Only tested:**
-- Reading the JSON, and refusing a bad file.
+- Reading the JSON and the kept calendar, finding the dropped names, and refusing a bad file. So it's
+  only tested that a printout, given back, gives the same calendar.
+- What a line of the list says besides the name: Moved or New, the days, the wait and "overdue".
+- That no settled site moves if it could go back alone, with the calendar valid and no more driving.
 - That a printed name can't be taken for a quarantine mark, for two stops or for another site's name.
   Letters that only look alike, such as a Latin and a Cyrillic a, aren't caught.
 - The numbers in the table of visits and gaps, and the formula that estimates a drive.
@@ -98,8 +138,9 @@ or that the program can't crash.
 - The layout and headings of the text, its counts of days, the percentage saved, the remark that the
   old calendar was kept, the reasons and error messages, and which exit code a failure gets.
 - That the search finds a good calendar, and the same one each time. On small practices it's compared
-  with trying every calendar.
+  with trying every calendar, for the driving and for the number of moves.
 
 The tests read the printed calendar back, on generated practices with any working week.
 test/large.py does that from scratch for 200 sites, with and without weekend work, and calls the old
-planner itself to check each day's order and the old driving.
+planner itself to check each day's order and the old driving. It then gives a printout back, as it
+is and after edits, and checks the list of who to phone.
