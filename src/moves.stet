@@ -80,10 +80,6 @@ pub proof fn nobody_is_disturbed(
 
   prove is_settled(practice, old_days, place)
   prove range_list(0, practice.sites.size)[place] == place
-  prove not is_settled_move(practice, old_days, days, place)
-  prove not has_moved(old_days, days, place) by {
-    unfold is_settled_move(practice, old_days, days, place)
-  }
 }
 
 pub fn is_within_limit(practice: Practice, old_days: Calendar, days: Calendar, limit: Int) -> Bool {
