@@ -1,9 +1,9 @@
 # Notes
 
 ## Open questions for the owner
-- **Should a site that isn't settled be kept from going overdue, where it could be?** It may get any
-  acceptable days, so it gets those with the least driving, and the list says "overdue". Preferring
-  days that are on time would add driving.
+- **Should a quarantined site that asks to be the first stop still be first?** The ticket doesn't say.
+  Rules 3 and 11 both hold, so no clean site is seen on its days. That can add much driving, or leave
+  no calendar, and then the exit code is 1.
 
 ## Rules that always hold
 1. Every site gets exactly the number of visits that it needs.
@@ -11,14 +11,17 @@
    The one wait between a kept calendar and the new one comes under rule 8 instead.
 3. I never go from a quarantined site to a clean one on the same day.
 4. I never work on a day off, or for longer than my working day.
-5. If the old calendar keeps rules 1 to 4, the new one never has more driving. With `--keep`, the
-   old calendar is the kept one.
-6. A day's order is always the old planner's, even where a shorter one exists.
+5. If the old calendar keeps rules 1 to 4 and 11, the new one never has more driving. With `--keep`,
+   the old calendar is the kept one.
+6. A day's order is always the old planner's, with any first stop then moved to the front, even where
+   a shorter one exists.
 7. The printed calendar shows every visit, on its own day and in its order. Each site reads as one
    stop, under a name of its own, and has [Q] only if it's quarantined.
 8. With `--keep`, at most `--moves` settled sites get different days, and none of them is overdue.
 9. The list of who to phone names every site whose days changed, and no other.
 10. Any printout with visits, given back with the same practice and no moves, gives the same calendar.
+11. A site that asks to be the first stop is the first stop on every day that it's visited, so two
+    such sites never share a day.
 
 ## Other rules
 - The same files and options always give the same calendar.
@@ -34,6 +37,12 @@
   minutes of visits, in each week, fortnight or month.
 - When the old calendar isn't valid, the comparison says why, and shows any driving that was added.
 - If several days of a calendar are too long, the message names the longest.
+- An old calendar's day with several first stops is counted with all of them in front, in the old
+  planner's order. A quarantined first stop is counted in front of the clean sites, which isn't valid.
+- A day with more than one first stop, or with a clean site after a quarantined one, is named before
+  any day that's too long. The earliest such day is named.
+- When no calendar is found, the best one has the fewest sites that clash with a first stop, and then
+  the least overtime.
 - A file is refused if it has an unknown field, a name with nothing visible in it, or two sites
   whose names differ only in case, in spacing, or in characters that can't be seen.
 - In a kept calendar, a line such as "Weekly round" begins with "Week", so it's a malformed row.
