@@ -4,7 +4,7 @@ import random { Rng }
 import ./calendar { Calendar, Route, day_length }
 import ./month { Day, month_days }
 import ./patterns { Pattern }
-import ./practice { Place, Practice }
+import ./practice { Place, Practice, Site }
 
 // In minutes. Overtime is compared first, so no saving in driving makes up for any of it.
 pub data Cost { overtime: Int = 0, driving: Int = 0 }
@@ -88,8 +88,7 @@ data Detour { position: Size, cost: Cost }
 
 fn shortest_detour(practice: Practice, route: Route, place: Place) -> Detour {
   site = practice.sites[place]
-  clean_stops = route.count(stop => not practice.sites[stop].quarantined)
-  (first, last) = if site.quarantined { (clean_stops, route.size) } else { (0, clean_stops) }
+  (first, last) = allowed_positions(practice, route, site)
 
   var position = first, driving = Int.max_value()
   for at in first..=last {
@@ -106,4 +105,13 @@ fn shortest_detour(practice: Practice, route: Route, place: Place) -> Detour {
   length = day_length(practice, route)
   added_overtime = overtime(practice, length + driving + site.minutes) - overtime(practice, length)
   Detour { position, cost: Cost { overtime: added_overtime, driving } }
+}
+
+// A route has its first stops, then the other clean sites, and then the other quarantined ones.
+fn allowed_positions(practice: Practice, route: Route, site: Site) -> (Size, Size) {
+  clean_start = route.find_where(stop => not practice.sites[stop].first_stop) else route.size
+  if site.first_stop { return (0, clean_start) }
+
+  clean_end = clean_start + route[clean_start..].count(stop => not practice.sites[stop].quarantined)
+  if site.quarantined { (clean_end, route.size) } else { (clean_start, clean_end) }
 }

@@ -1,4 +1,4 @@
-import ./helpers { calendar_of, practice_of, site }
+import ./helpers { calendar_of, first_stop, practice_of, site }
 
 // Adds the practice's last site to a calendar that has the others.
 fn with_last_site(practice: Practice, days_by_site: [List<Day>]) -> Draft {
@@ -39,6 +39,16 @@ test "a clean site goes before a quarantined one, even if that's a longer drive"
   practice = practice_of([site(:monthly, 40), site(:monthly, 0, 40, true), site(:monthly, 0, 20)])
   route = with_last_site(practice, [[3], [3]]).days[3]
   expect route.size == 3 and route.last() == 1
+}
+
+test "a first stop goes in front, and stays there, even if that's a longer drive" {
+  (east, corner, north) = (site(:monthly, 40), site(:monthly, 40, 40), site(:monthly, 0, 40))
+  expect with_last_site(practice_of([east, north, first_stop(corner)]), [[3], [3]]).days[3]
+    == [2, 0, 1]
+
+  on_the_way = site(:monthly, 20, quarantined: each(false, true))
+  route = with_last_site(practice_of([first_stop(east), north, on_the_way]), [[3], [3]]).days[3]
+  expect route.size == 3 and route[0] == 0
 }
 
 test "removing a site takes all its visits, and no others" {

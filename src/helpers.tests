@@ -16,6 +16,8 @@ pub fn site(visits: Frequency, east: Int, north: Int = 0, quarantined: Bool = fa
   Site { name: "Pond", at: point(east, north), visits, minutes: 30, quarantined }
 }
 
+pub fn first_stop(site: Site) -> Site { Site { ..site, first_stop: true } }
+
 // Numbers the sites' names, as in "Pond 0".
 pub fn practice_of(
   sites: [Site],

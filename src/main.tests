@@ -205,10 +205,11 @@ fn farm(
   visits: Str = "monthly",
   minutes: Int = 30,
   quarantined: Bool = false,
+  first_stop: Bool = false,
 ) -> Text {
   """
     \{"name": "{name}", "at": \{"lat": {lat}, "lon": {lon}}, "visits": "{visits}",
-     "minutes": {minutes}, "quarantined": {quarantined}}
+     "minutes": {minutes}, "quarantined": {quarantined}, "first_stop": {first_stop}}
     """
 }
 
@@ -423,4 +424,82 @@ test "one move mends a kept day that's too long" {
     Moved Birch from Week 2 Mon to Week 1 Tue (22-day wait)
 
     """
+}
+
+test "a first stop goes to the front, and both calendars' times go by that order" {
+  entries: List<Text> = [
+    farm("Alder", 0.0, 0.3, "weekly"),
+    farm("Birch", 0.4, 0.4, "weekly", first_stop: true),
+    farm("Cedar", 0.35, 0.0, "weekly"),
+  ]
+  expect run_on(farms(entries, `"mon"`)) == 0
+  expect Stdout.out == """
+    Day         Driving  Length  Visits in order ([Q] is quarantined)
+    Week 1 Mon   3h 20m  4h 50m  Birch > Alder > Cedar
+    Week 2 Mon   3h 20m  4h 50m  Birch > Alder > Cedar
+    Week 3 Mon   3h 20m  4h 50m  Birch > Alder > Cedar
+    Week 4 Mon   3h 20m  4h 50m  Birch > Alder > Cedar
+
+    Old driving  13h 20m  on 4 days
+    New driving  13h 20m  on 4 days
+    Saved         0h 00m
+    No better calendar was found, so this is the old one.
+
+    """
+}
+
+test "a kept calendar is ordered afresh, with its first stop in front" {
+  practice = farms([
+    farm("Alder", 0.0, 0.3),
+    farm("Birch", 0.4, 0.4, "twice_monthly", first_stop: true),
+    farm("Cedar", 0.35, 0.0),
+    farm("Dahl", 0.1, -0.1, quarantined: true),
+    farm("Elm", 0.2, 0.1, "twice_monthly"),
+  ])
+  typed = "Week 1 Mon Alder > Birch > Cedar > Dahl > Elm\nWeek 3 Tue Elm > Birch\n"
+  expect run_keeping(practice, typed) == 0
+  expect Stdout.out == """
+    Day         Driving  Length  Visits in order ([Q] is quarantined)
+    Week 1 Mon   3h 43m  6h 13m  Birch > Alder > Cedar > Elm > Dahl [Q]
+    Week 3 Tue   2h 09m  3h 09m  Birch > Elm
+
+    Old driving  5h 52m  on 2 days
+    New driving  5h 52m  on 2 days
+    Saved        0h 00m
+    No better calendar was found, so this is the old one.
+
+    No site's days change.
+
+    """
+}
+
+test "one move mends a kept day that its first stop makes too long" {
+  practice = farms([
+    farm("Alder", 0.0, 0.3),
+    farm("Birch", 0.4, 0.4, first_stop: true),
+    farm("Cedar", 0.35, 0.0),
+    farm("Dahl", 0.5, -0.1),
+  ])
+  typed = "Week 1 Mon Dahl\nWeek 2 Tue Alder > Birch > Cedar\n"
+  expect run_keeping(practice.replace("480", "270"), typed, moves: 1) == 0
+  expect Stdout.out == """
+    Day         Driving  Length  Visits in order ([Q] is quarantined)
+    Week 1 Mon   1h 57m  2h 57m  Cedar > Dahl
+    Week 2 Tue   2h 23m  3h 23m  Birch > Alder
+
+    Old driving  5h 14m  on 2 days
+    New driving  4h 20m  on 2 days
+    Saved        0h 54m  (17%)
+    The old calendar isn't valid: Week 2 Tue is 0h 20m too long, with Birch > Alder > Cedar.
+
+    Moved Cedar from Week 2 Tue to Week 1 Mon (20-day wait)
+
+    """
+}
+
+test "a first_stop that isn't true or false is refused" {
+  value = each(`"yes"`, `"true"`, "1", "0", "null", "[]")
+  practice = farms([farm("Alder", 0.0, 0.3, first_stop: true)])
+  expect run_on(practice.replace("true", value)) == 2 and Stdout.out == ""
+  expect Log.lines.size == 1 and Log.lines[0].contains("sites[0].first_stop")
 }

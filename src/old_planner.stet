@@ -19,13 +19,13 @@ pub table WrongAnswer | message: Str {
   changed_stops       | "it changed a day's stops while ordering them"
 }
 
-// **The route is in the old planner's order.** It was given the true drives and quarantines of
-// these stops, and this is what it answered.
-pub spec fn is_in_old_order(practice: Practice, route: [Place]) -> Bool {
+// **The route is in the old planner's order, but for first stops, which are in front.** The planner
+// was given the true drives and quarantines of these stops, and this is what it answered.
+pub spec fn is_in_driving_order(practice: Practice, route: [Place]) -> Bool {
   route.is_empty()
     or any OldPlanner.order_day(minutes, quarantined) returned order {
       describes_stops(practice, route.sorted(), minutes, quarantined)
-        and is_arranged(route.sorted(), order, route)
+        and is_arranged(practice, route.sorted(), order, route)
     }
 }
 
@@ -47,16 +47,21 @@ spec fn describes_stops(
     }
 }
 
-spec fn is_arranged(stops: [Place], order: [Int], route: [Place]) -> Bool {
-  order.size == route.size
-    and every at, position in order { 0 <= position < stops.size and route[at] == stops[position] }
+spec fn is_arranged(practice: Practice, stops: [Place], order: [Int], route: [Place]) -> Bool {
+  (every position in order { 0 <= position < stops.size })
+    and route == first_stops_then_others(practice, order.map(at => stops.get(at) else 0))
+}
+
+spec fn first_stops_then_others(practice: Practice, route: [Place]) -> [Place] {
+  route.filter(stop => practice.is_first_stop(stop))
+    + route.filter(stop => not practice.is_first_stop(stop))
 }
 
 // **The calendar is the one that the old planner made** for this practice.
 pub spec fn is_old_calendar(practice: Practice, days: [Route]) -> Bool {
   (any OldPlanner.choose_days(demands, workdays) returned chosen {
     describes_month(practice, demands, workdays) and has_same_stops(days, chosen)
-  }) and every route in days { is_in_old_order(practice, route) }
+  }) and every route in days { is_in_driving_order(practice, route) }
 }
 
 spec fn describes_month(practice: Practice, demands: [Demand], workdays: [Bool]) -> Bool {
@@ -77,7 +82,7 @@ spec fn has_same_stops(days: [Route], chosen: [List<Int>]) -> Bool {
 // drive in the old calendar and the new one.
 pub fn order_day(practice: Practice, stops: [Place]) -> Route {
   claim if succeeds { is_permutation(result, stops) }
-  claim if succeeds { is_in_old_order(practice, result) }
+  claim if succeeds { is_in_driving_order(practice, result) }
 
   if stops.is_empty() { return [] }
   sorted = stops.sorted()
@@ -90,16 +95,21 @@ pub fn order_day(practice: Practice, stops: [Place]) -> Route {
   if order.sorted() != positions { fail WrongAnswer.changed_stops }
   route = order.map(at => sorted[at])
   proof keeps_stops(sorted, order, route)
-  route
+  with_first_stops_in_front(practice, route)
+}
+
+fn with_first_stops_in_front(practice: Practice, route: [Place]) -> Route {
+  route.filter(stop => practice.sites[stop].first_stop)
+    + route.filter(stop => not practice.sites[stop].first_stop)
 }
 
 proof fn keeps_stops(stops: [Place], order: [Int], route: [Place]) {
-  require is_arranged(stops, order, route), is_permutation(order, range_list(0, stops.size))
+  require route == order.map(at => stops.get(at) else 0)
+  require is_permutation(order, range_list(0, stops.size))
   claim is_permutation(route, stops)
 
   // Looking up each position turns the order into the route, and 0, 1, 2, … into the stops.
   permutation_map(order, range_list(0, stops.size), at => stops.get(at) else 0)
-  prove order.map(at => stops.get(at) else 0) == route
   prove range_list(0, stops.size).map(at => stops.get(at) else 0) == stops
 }
 
@@ -126,11 +136,11 @@ pub fn old_calendar(practice: Practice) -> Calendar {
   routes
 }
 
-// **The calendar has the kept one's visits,** and each day is in the old planner's order.
+// **The calendar has the kept one's visits,** and each day is in driving order.
 pub spec fn is_ordered_afresh(practice: Practice, days: [Route], kept_days: [Route]) -> Bool {
   days.size == kept_days.size
     and (every day, route in days { is_permutation(route, kept_days[day]) })
-    and every route in days { is_in_old_order(practice, route) }
+    and every route in days { is_in_driving_order(practice, route) }
 }
 
 pub fn order_days(practice: Practice, days: Calendar) -> Calendar {
@@ -144,7 +154,7 @@ pub fn order_days(practice: Practice, days: Calendar) -> Calendar {
 // Asks the old planner about each day again, and returns one that it would drive in another order.
 pub fn find_reordered_day(practice: Practice, days: Calendar) -> Day? {
   claim if succeeds and result is none {
-    every route in days { is_in_old_order(practice, route) }
+    every route in days { is_in_driving_order(practice, route) }
   }
 
   for day in 0..month_days {

@@ -1,5 +1,5 @@
 // These tests call the real Python, except where `answer_next` gives its answer.
-import ./helpers { calendar_of, practice_of, site }
+import ./helpers { calendar_of, first_stop, practice_of, site }
 import ./practice { Site }
 
 test "each site gets the emptiest days, wherever it is" {
@@ -43,6 +43,25 @@ test "any day keeps its stops, with the quarantined ones last" (ponds: List<(i8,
   expect route.sorted() == stops
   expect route.map(stop => ponds[stop].2).is_sorted()
   expect order_day(practice, stops.reversed()) == route
+}
+
+// Each has its place, whether it's quarantined, and whether it's a first stop.
+type MarkedPonds = List<(i8, i8, Bool, Bool)>
+
+test "first stops go to the front, and nothing else changes order" (ponds: MarkedPonds) {
+  plain = ponds.map(((east, north, is_sick, _)) => site(:weekly, east, north, is_sick))
+  marked = List.filled_by(ponds.size, at => Site { ..plain[at], first_stop: ponds[at].3 })
+  stops = List.filled_by(ponds.size, at => Place(at))
+  expect order_day(practice_of(marked), stops)
+    == order_day(practice_of(plain), stops).sorted_by(stop => not ponds[stop].3)
+}
+
+test "a day whose first stop isn't in front is found" {
+  practice = practice_of([first_stop(site(:monthly, 20)), site(:monthly, 10)])
+  var days = calendar_of([[3], [3]])
+  expect find_reordered_day(practice, days) is none
+  days[3].reverse()
+  expect find_reordered_day(practice, days) == 3
 }
 
 test "a day in another order is found, even if its drive is no longer" {

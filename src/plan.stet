@@ -4,7 +4,7 @@ import ./calendar { Calendar, driving, exact_driving }
 import ./kept { KeptCalendar }
 import ./month { Day }
 import ./moves { MoveLimit, keeps_move_limit }
-import ./old_planner { is_in_old_order, is_old_calendar, is_ordered_afresh }
+import ./old_planner { is_in_driving_order, is_old_calendar, is_ordered_afresh }
 import ./practice { Practice }
 import ./rules { Breach, find_breach, is_valid }
 import ./search
@@ -48,7 +48,7 @@ pub fn Plan.new(practice: Practice, effort: Int, keep: Keep? = none) -> Plan {
 
   // **The daily ordering is kept.**
   claim if succeeds {
-    every route in result.days { is_in_old_order(practice, route) }
+    every route in result.days { is_in_driving_order(practice, route) }
   }
 
   old_days = match keep {

@@ -13,6 +13,7 @@ pub data Site {
   visits: Frequency,
   minutes: Minutes,  // how long a visit takes
   quarantined: Bool = false,
+  first_stop: Bool = false,  // whether it has to be the first visit of its day
 }
 
 // What a practice file holds.
@@ -113,6 +114,10 @@ pub spec fn Practice.exact_drive(self, from: Place, to: Place) -> Int {
 
 pub spec fn Practice.exact_visit(self, stop: Place) -> Int {
   if stop < @sites.size { @sites[stop].minutes } else { 0 }
+}
+
+pub spec fn Practice.is_first_stop(self, stop: Place) -> Bool {
+  stop < @sites.size and @sites[stop].first_stop
 }
 
 pub fn Practice.works_on(self, day: Day) -> Bool {

@@ -43,6 +43,12 @@ test "a misspelled quarantine is refused" {
   expect Practice.parse(two_sites.replace("quarantined", "quarantine")) fails json.Error { .. }
 }
 
+test "a site is a first stop only if it says so" {
+  asks = each(false, true)
+  practice = Practice.parse(two_sites.replace(`"Weir",`, "\"Weir\", \"first_stop\": {asks},"))
+  expect practice.sites.map(site => site.first_stop) == [false, asks]
+}
+
 test "a value that's out of range is refused" {
   (good, bad) = each(
     (`"lat": 0`, `"lat": 91`),
