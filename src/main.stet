@@ -109,15 +109,20 @@ fn check_failure(reason: Str) -> Failure {
   Failure { exit_code: planner_failed, message: "the calendar failed its check: {reason}" }
 }
 
-// The search only knowingly breaks the limit on a day's length. Any other breach is a fault.
+// The search only knowingly makes a day too long, or gives a first stop company that it can't have.
+// Any other breach is a fault.
 fn search_failure(practice: Practice, best: NoValidCalendar, keep: Keep?) -> Failure {
   reason = report.breach_text(practice, best.days, best.breach)
-  if best.breach is not :long_day(_) { return check_failure(reason) }
+  goal = match best.breach {
+    :long_day(_) => "fits the working day"
+    :several_first_stops(_) => "suits the first stops"
+    else => return check_failure(reason)
+  }
 
   advice = keep.map(given => ". That's with --moves {given.move_limit}, and more may help") else ""
   Failure {
     exit_code: no_calendar,
-    message: "found no calendar that fits the working day. In the best one, {reason}{advice}",
+    message: "found no calendar that {goal}. In the best one, {reason}{advice}",
   }
 }
 

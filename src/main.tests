@@ -503,3 +503,31 @@ test "a first_stop that isn't true or false is refused" {
   expect run_on(practice.replace("true", value)) == 2 and Stdout.out == ""
   expect Log.lines.size == 1 and Log.lines[0].contains("sites[0].first_stop")
 }
+
+test "two weekly first stops can't be seen on one day a week" {
+  entries: List<Text> = [
+    farm("Alder", 0.0, 0.3, "weekly", first_stop: true),
+    farm("Birch", 0.4, 0.4, "weekly", first_stop: true),
+  ]
+  expect run_on(farms(entries, `"mon"`)) == 1 and Stdout.out == ""
+  [line] = Log.lines else panic("expected one message")
+  expect line.starts_with("fish-vet: found no calendar that suits the first stops.")
+  expect line.ends_with(" In the best one, Week 1 Mon has more than one first stop")
+}
+
+fn run_with_two_first_stops(moves: Int?) -> u8 {
+  practice = farms([
+    farm("Alder", 0.0, 0.5, first_stop: true),
+    farm("Birch", 0.3, 0.4, first_stop: true),
+    farm("Cedar", 0.35, 0.1),
+  ])
+  run_keeping(practice, "Week 1 Tue Cedar\nWeek 2 Mon Alder > Birch\n", moves)
+}
+
+test "two settled first stops can't be parted without a move" {
+  expect run_with_two_first_stops(none) == 1 and Stdout.out == ""
+  [line] = Log.lines else panic("expected one message")
+  expect line.ends_with(
+    "Week 2 Mon has more than one first stop. That's with --moves 0, and more may help"
+  )
+}

@@ -276,6 +276,8 @@ pub fn plan_text(plan: Plan) -> Text {
 pub fn breach_text(practice: Practice, days: Calendar, breach: Breach) -> Text {
   text = match breach {
     :unknown_site(day) => "{day_name(day)} has a site that doesn't exist"
+    :several_first_stops(day) => "{day_name(day)} has more than one first stop"
+    :late_first_stop(day) => "{day_name(day)} has a first stop after another site"
     :clean_after_quarantined(day) => "{day_name(day)} has a clean site after a quarantined one"
     :day_off(day) => "{day_name(day)} is a day off"
     :long_day(day) => {

@@ -40,6 +40,17 @@ pub spec fn has_quarantined_last(practice: Practice, route: [Place]) -> Bool {
   }
 }
 
+// **A site that asks to be the first stop is,** so a day has at most one such site.
+pub spec fn has_first_stop_first(practice: Practice, route: [Place]) -> Bool {
+  every at, stop in route {
+    if practice.is_first_stop(stop) { at == 0 }
+  }
+}
+
+spec fn has_several_first_stops(practice: Practice, route: [Place]) -> Bool {
+  route.count(stop => practice.is_first_stop(stop)) > 1
+}
+
 // **The work fits the working week.**
 pub spec fn fits_day(practice: Practice, route: [Place], day: Day) -> Bool {
   (route.is_empty() or practice.works_on(day))
@@ -49,7 +60,9 @@ pub spec fn fits_day(practice: Practice, route: [Place], day: Day) -> Bool {
 pub spec fn is_valid(practice: Practice, days: [Route]) -> Bool {
   days.size == month_days
     and (every day in 0..month_days {
-      has_quarantined_last(practice, days[day]) and fits_day(practice, days[day], day)
+      has_first_stop_first(practice, days[day])
+        and has_quarantined_last(practice, days[day])
+        and fits_day(practice, days[day], day)
     })
     and every place, site in practice.sites {
       has_required_visits(days, place, site.visits)
@@ -117,6 +130,8 @@ proof fn visits_keep_coming(
 
 pub type Breach =
   | unknown_site(Day)
+  | several_first_stops(Day)
+  | late_first_stop(Day)
   | clean_after_quarantined(Day)
   | day_off(Day)
   | long_day(Day)
@@ -132,6 +147,12 @@ pub fn find_breach(practice: Practice, days: Calendar) -> Breach? {
     exact_day_length(practice, days[day]) > practice.day_minutes and every route in days {
       exact_day_length(practice, route) <= exact_day_length(practice, days[day])
     }
+  }
+
+  // A day that's named for its first stops is the earliest that has more than one.
+  claim if result is some(:several_first_stops(day)) {
+    has_several_first_stops(practice, days[day])
+      and every earlier in 0..day { not has_several_first_stops(practice, days[earlier]) }
   }
 
   for day in 0..month_days {
@@ -152,12 +173,20 @@ pub fn find_breach(practice: Practice, days: Calendar) -> Breach? {
 // Checks all of a day but its length.
 fn day_breach(practice: Practice, route: [Place], day: Day) -> Breach? {
   claim (result is none)
-    == (has_quarantined_last(practice, route) and (route.is_empty() or practice.works_on(day)))
+    == (has_first_stop_first(practice, route)
+      and has_quarantined_last(practice, route)
+      and (route.is_empty() or practice.works_on(day)))
   claim result is not some(:long_day(_))
+  claim (result is some(:several_first_stops(_))) == has_several_first_stops(practice, route)
+  claim if result is some(:several_first_stops(named)) { named == day }
+
+  first_stops = route.count(stop => practice.sites.get(stop) is some(site) and site.first_stop)
+  if first_stops > 1 { return :several_first_stops(day) }
 
   var is_contaminated = false
-  for stop in route {
+  for at, stop in route {
     site = practice.sites.get(stop) else return :unknown_site(day)
+    if site.first_stop and at > 0 { return :late_first_stop(day) }
     if is_contaminated and not site.quarantined { return :clean_after_quarantined(day) }
     is_contaminated = site.quarantined
   }
