@@ -6,15 +6,45 @@ import ./month { Day, month_days }
 import ./patterns { Pattern }
 import ./practice { Place, Practice, Site }
 
-// In minutes. Overtime is compared first, so no saving in driving makes up for any of it.
-pub data Cost { overtime: Int = 0, driving: Int = 0 }
+// The fields are compared in order, so no saving in driving makes up for a clash or for overtime.
+pub data Cost {
+  clashes: Int = 0,   // pairs of visits that are on one day and can't be
+  overtime: Int = 0,  // in minutes
+  driving: Int = 0,   // in minutes
+}
+
 pub Cost is Ordered
 
 fn Cost.plus(self, other: Cost) -> Cost {
-  Cost { overtime: @overtime + other.overtime, driving: @driving + other.driving }
+  Cost {
+    clashes: @clashes + other.clashes,
+    overtime: @overtime + other.overtime,
+    driving: @driving + other.driving,
+  }
 }
 
 fn overtime(practice: Practice, length: Int) -> Int { max(length - practice.day_minutes, 0) }
+
+// Whether no order would let two sites share a day.
+fn is_clash(a: Site, b: Site) -> Bool { a.first_stop and b.first_stop }
+
+// Every clash has a first stop in it, and those are at the front of a route.
+pub fn clashes(practice: Practice, route: Route) -> Int {
+  var count = 0
+  for at, stop in route[..first_stop_count(practice, route)] {
+    count += clashes_with(practice, route[at + 1..], stop)
+  }
+
+  count
+}
+
+fn clashes_with(practice: Practice, stops: [Place], place: Place) -> Int {
+  stops.count(stop => is_clash(practice.sites[place], practice.sites[stop]))
+}
+
+fn first_stop_count(practice: Practice, route: Route) -> Size {
+  route.find_where(stop => not practice.sites[stop].first_stop) else route.size
+}
 
 pub type Draft { pub readonly days: Calendar }
 
@@ -22,6 +52,7 @@ pub fn Draft.new(take days: Calendar) -> Draft { Draft { days } }
 
 pub fn Draft.cost(self, practice: Practice) -> Cost {
   Cost {
+    clashes: @days.sum(route => clashes(practice, route)),
     overtime: @days.sum(route => overtime(practice, day_length(practice, route))),
     driving: calendar.driving(practice, @days),
   }
@@ -104,12 +135,13 @@ fn shortest_detour(practice: Practice, route: Route, place: Place) -> Detour {
 
   length = day_length(practice, route)
   added_overtime = overtime(practice, length + driving + site.minutes) - overtime(practice, length)
-  Detour { position, cost: Cost { overtime: added_overtime, driving } }
+  added_clashes = clashes_with(practice, route, place)
+  Detour { position, cost: Cost { clashes: added_clashes, overtime: added_overtime, driving } }
 }
 
 // A route has its first stops, then the other clean sites, and then the other quarantined ones.
 fn allowed_positions(practice: Practice, route: Route, site: Site) -> (Size, Size) {
-  clean_start = route.find_where(stop => not practice.sites[stop].first_stop) else route.size
+  clean_start = first_stop_count(practice, route)
   if site.first_stop { return (0, clean_start) }
 
   clean_end = clean_start + route[clean_start..].count(stop => not practice.sites[stop].quarantined)

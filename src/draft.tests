@@ -64,6 +64,17 @@ test "overtime is worse than any driving" {
   expect Cost { driving: 1_000_000 } < Cost { overtime: 1 }
 }
 
+test "a first stop makes its own trip, sooner than join another" {
+  practice = practice_of([first_stop(site(:monthly, 90)), first_stop(site(:monthly, 95))])
+  expect with_last_site(practice, [[3]]).cost(practice) == Cost { driving: 180 + 190 }
+}
+
+test "each pair of first stops on a day is a clash, which is worse than any overtime" {
+  practice = practice_of(List.filled(3, first_stop(site(:twice_monthly, 0))))
+  expect Draft(calendar_of([[0, 14], [0, 14], [0, 15]])).cost(practice) == Cost { clashes: 3 + 1 }
+  expect Cost { overtime: 1_000_000 } < Cost { clashes: 1 }
+}
+
 test "a site gets its favorite days in a tie, but not if they take more driving" {
   practice = practice_of([site(:twice_monthly, 90), site(:twice_monthly, 95)])
   choices = patterns.acceptable(practice, :twice_monthly)

@@ -531,3 +531,42 @@ test "two settled first stops can't be parted without a move" {
     "Week 2 Mon has more than one first stop. That's with --moves 0, and more may help"
   )
 }
+
+test "one move parts two settled first stops, though it adds driving" {
+  expect run_with_two_first_stops(1) == 0
+  expect Stdout.out == """
+    Day         Driving  Length  Visits in order ([Q] is quarantined)
+    Week 1 Tue   2h 11m  3h 11m  Birch > Cedar
+    Week 2 Mon   1h 52m  2h 22m  Alder
+
+    Old driving  3h 50m  on 2 days
+    New driving  4h 03m  on 2 days
+    Added        0h 13m
+    The old calendar isn't valid: Week 2 Mon has more than one first stop.
+
+    Moved Birch from Week 2 Mon to Week 1 Tue (22-day wait)
+
+    """
+}
+
+test "a new first stop doesn't join its neighbor, if that's a first stop too" {
+  practice = farms([
+    farm("Alder", 0.0, 0.5, first_stop: true),
+    farm("Birch", 0.3, 0.2),
+    farm("Cedar", 0.05, 0.55, first_stop: true),
+  ])
+  expect run_keeping(practice, "Week 1 Mon Alder\nWeek 3 Tue Birch\n") == 0
+  expect Stdout.out == """
+    Day         Driving  Length  Visits in order ([Q] is quarantined)
+    Week 1 Mon   1h 52m  2h 22m  Alder
+    Week 3 Tue   2h 31m  3h 31m  Cedar > Birch
+
+    Old driving  3h 14m  on 2 days
+    New driving  4h 23m  on 2 days
+    Added        1h 09m
+    The old calendar isn't valid: Cedar has the wrong number of visits.
+
+    New Cedar on Week 3 Tue
+
+    """
+}

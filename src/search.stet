@@ -3,7 +3,7 @@
 // trip is only saved when all the neighbors leave it together.
 import random { Rng }
 import ./calendar { Calendar, Route, day_length }
-import ./draft { Cost, Draft }
+import ./draft { Cost, Draft, clashes }
 import ./month { Frequency, month_days }
 import ./moves { MoveLimit }
 import ./old_planner
@@ -46,7 +46,7 @@ type Search {
 }
 
 // Returns the best calendar that it finds, starting from the old one. Every site gets an acceptable
-// pattern, and every day is in the old planner's order, but some days may still be too long.
+// pattern, and every day is in driving order, but some days may still be too long or have a clash.
 // With a limit, at most that many settled sites move, and none is made overdue.
 pub fn improve(
   practice: Practice,
@@ -115,6 +115,7 @@ fn Search.best_from(edit self, take start: Draft, effort: Int, boldness: Int) ->
     // may add overtime too, until a calendar is found that has none.
     allowance = @rng.between(0, average_trip * boldness / 100 * (effort - @effort_spent) / effort)
     limit = Cost {
+      clashes: current_cost.clashes,
       overtime: if best_cost.overtime == 0 { 0 } else { current_cost.overtime + allowance },
       driving: current_cost.driving + allowance,
     }
@@ -166,11 +167,14 @@ fn Search.pick_sites(edit self, draft: Draft) -> List<Place> {
 }
 
 // Picks neighbors that share a day, since a few moves can only save a trip if they all leave it. A
-// day that's too long is picked more often, as moves from the others can't shorten it.
+// day that's too long or has a clash is picked more often, as moves from the others can't mend it.
 fn Search.pick_from_one_day(edit self, draft: Draft) -> List<Place> {
-  long_days = draft.days.filter(route => day_length(@practice, route) > @practice.day_minutes)
-  route = if @rng.chance(0.5) and @rng.choice(long_days) is some(long_day) {
-    long_day
+  bad_days = draft.days.filter(route => {
+    day_length(@practice, route) > @practice.day_minutes or clashes(@practice, route) > 0
+  })
+
+  route = if @rng.chance(0.5) and @rng.choice(bad_days) is some(bad_day) {
+    bad_day
   } else {
     movable = @neighborhoods[@rng.below(@neighborhoods.size)][0]
     day = @rng.choice(draft.pattern_of(movable)) else panic("every site has a visit")
