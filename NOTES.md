@@ -41,8 +41,8 @@
   planner's order. A quarantined first stop is counted in front of the clean sites, which isn't valid.
 - A day with more than one first stop, or with a clean site after a quarantined one, is named before
   any day that's too long. The earliest such day is named.
-- When no calendar is found, the best one has the fewest sites that clash with a first stop, and then
-  the least overtime.
+- When no calendar is found, the best one has the fewest pairs of visits that are on one day and
+  can't be, because of a first stop, and then the least overtime.
 - A file is refused if it has an unknown field, a name with nothing visible in it, or two sites
   whose names differ only in case, in spacing, or in characters that can't be seen.
 - In a kept calendar, a line such as "Weekly round" begins with "Week", so it's a malformed row.

@@ -26,7 +26,11 @@ fn Cost.plus(self, other: Cost) -> Cost {
 fn overtime(practice: Practice, length: Int) -> Int { max(length - practice.day_minutes, 0) }
 
 // Whether no order would let two sites share a day.
-fn is_clash(a: Site, b: Site) -> Bool { a.first_stop and b.first_stop }
+fn is_clash(a: Site, b: Site) -> Bool { not may_precede(a, b) and not may_precede(b, a) }
+
+fn may_precede(earlier: Site, later: Site) -> Bool {
+  not later.first_stop and (later.quarantined or not earlier.quarantined)
+}
 
 // Every clash has a first stop in it, and those are at the front of a route.
 pub fn clashes(practice: Practice, route: Route) -> Int {

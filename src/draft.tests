@@ -75,6 +75,12 @@ test "each pair of first stops on a day is a clash, which is worse than any over
   expect Cost { overtime: 1_000_000 } < Cost { clashes: 1 }
 }
 
+test "a quarantined first stop clashes with each clean site, and with no quarantined one" {
+  sick = site(:monthly, 0, quarantined: true)
+  practice = practice_of([first_stop(sick), site(:monthly, 0), site(:monthly, 0), sick])
+  expect Draft(calendar_of([[0], [0], [0], [0]])).cost(practice) == Cost { clashes: 2 }
+}
+
 test "a site gets its favorite days in a tie, but not if they take more driving" {
   practice = practice_of([site(:twice_monthly, 90), site(:twice_monthly, 95)])
   choices = patterns.acceptable(practice, :twice_monthly)

@@ -4,6 +4,7 @@ import glue
 import io
 import json
 import system
+import ./calendar { Route }
 import ./kept { BadRow, KeptCalendar, NoRows }
 import ./moves { MoveLimit }
 import ./old_planner { WrongAnswer }
@@ -116,6 +117,9 @@ fn search_failure(practice: Practice, best: NoValidCalendar, keep: Keep?) -> Fai
   goal = match best.breach {
     :long_day(_) => "fits the working day"
     :several_first_stops(_) => "suits the first stops"
+    :clean_after_quarantined(day) if has_quarantined_first_stop(practice, best.days[day]) => {
+      "suits the first stops"
+    }
     else => return check_failure(reason)
   }
 
@@ -124,6 +128,10 @@ fn search_failure(practice: Practice, best: NoValidCalendar, keep: Keep?) -> Fai
     exit_code: no_calendar,
     message: "found no calendar that {goal}. In the best one, {reason}{advice}",
   }
+}
+
+fn has_quarantined_first_stop(practice: Practice, route: Route) -> Bool {
+  route.any(stop => practice.sites[stop].first_stop and practice.sites[stop].quarantined)
 }
 
 fn make_plan(practice: Practice, effort: Effort, keep: Keep?) -> Plan {

@@ -570,3 +570,45 @@ test "a new first stop doesn't join its neighbor, if that's a first stop too" {
 
     """
 }
+
+fn sick_first_stop(visits: Str) -> List<Text> {
+  [
+    farm("Alder", 0.0, 1.0, visits, quarantined: true, first_stop: true),
+    farm("Birch", 0.1, 1.1),
+    farm("Cedar", 0.25, 1.05, quarantined: true),
+  ]
+}
+
+test "a quarantined first stop is still first, so it's parted from a clean site" {
+  typed = "Week 2 Mon Birch > Alder [Q] > Cedar [Q]\n"
+  expect run_keeping(farms(sick_first_stop("monthly"), `"mon"`), typed, moves: 1) == 0
+  expect Stdout.out == """
+    Day         Driving  Length  Visits in order ([Q] is quarantined)
+    Week 1 Mon   3h 44m  4h 14m  Alder [Q]
+    Week 2 Mon   4h 22m  5h 22m  Birch > Cedar [Q]
+
+    Old driving  4h 27m  on 1 day
+    New driving  8h 06m  on 2 days
+    Added        3h 39m
+    The old calendar isn't valid: Week 2 Mon has a clean site after a quarantined one.
+
+    Moved Alder from Week 2 Mon to Week 1 Mon (21-day wait)
+
+    """
+}
+
+test "it takes a move to part a quarantined first stop from a settled clean site" {
+  typed = "Week 2 Mon Birch > Alder [Q] > Cedar [Q]\n"
+  expect run_keeping(farms(sick_first_stop("monthly")), typed) == 1 and Stdout.out == ""
+  [line] = Log.lines else panic("expected one message")
+  expect line.ends_with(
+    "Week 2 Mon has a clean site after a quarantined one. That's with --moves 0, and more may help"
+  )
+}
+
+test "there's no calendar if a quarantined first stop leaves no day for a clean site" {
+  expect run_on(farms(sick_first_stop("weekly"), `"mon"`)) == 1 and Stdout.out == ""
+  [line] = Log.lines else panic("expected one message")
+  expect line.starts_with("fish-vet: found no calendar that suits the first stops.")
+  expect line.ends_with("Mon has a clean site after a quarantined one")
+}
