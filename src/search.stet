@@ -110,6 +110,10 @@ fn Search.best_from(edit self, take start: Draft, effort: Int, boldness: Int) ->
   average_trip =
     all_sites(@practice).sum(place => 2 * Int(@practice.drive(home, place))) / @practice.sites.size
 
+  // When few sites may move, the same estimates keep coming up. With a first stop they can be far
+  // out, since the old planner doesn't know that it goes in front. So some rounds don't go by them.
+  doubts_estimates = @move_limit is not none or @practice.sites.any(site => site.first_stop)
+
   while @effort_spent < effort {
     // To get out of a dead end, a round may add some driving, but less as the effort runs out. It
     // may add overtime too, until a calendar is found that has none.
@@ -129,9 +133,8 @@ fn Search.best_from(edit self, take start: Draft, effort: Int, boldness: Int) ->
       @pick_sites(current)
     }
 
-    // The estimate only says that it's worth asking. The vet drives the old planner's order. When
-    // few sites may move, the same estimates keep coming up, so some rounds don't go by them.
-    if @move_limit is not none and not picked.is_empty() and @rng.chance(0.05) {
+    // The estimate only says that it's worth asking. The vet drives the old planner's order.
+    if doubts_estimates and not picked.is_empty() and @rng.chance(0.05) {
       pattern = @rng.choice(@choices[picked[0]]) else panic("every site has a pattern")
       draft.move(@practice, picked[0], pattern)
       @move_sites(edit draft, picked[1..])

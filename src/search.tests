@@ -1,5 +1,6 @@
-import ./helpers { Pond, calendar_of, practice_of, site, sites_of }
+import ./helpers { Pond, calendar_of, first_stop, practice_of, site, sites_of }
 import ./month { Day }
+import ./practice { Site }
 import ./rules
 
 const small_effort = 60_000
@@ -152,7 +153,7 @@ fn improve_kept(
   effort: Int,
 ) -> List<List<Day>> {
   days = improve(practice, old_planner.order_days(practice, calendar_of(kept)), effort, limit)
-  all_sites(practice).map(place => moves.visit_days(days, place))
+  patterns_in(practice, days)
 }
 
 test "on small practices, it finds the least driving within the limit, and then the fewest moves" {
@@ -202,4 +203,50 @@ test "a new site gets the day that's best in the old planner's order" {
   kept: List<List<Day>> = List.filled_by(25, at => if at < 24 { [Day(at % 4 * 7)] } else { [] })
   least = [0, 7, 14, 21].filter_map(day => valid_driving(practice, kept[..24] + [[Day(day)]])).min()
   expect valid_driving(practice, improve_kept(practice, kept, 0, 3 * small_effort)) == least
+}
+
+// Site 0 is a first stop, and any other may be.
+fn with_first_stops(frequencies: [Frequency], edit rng: Rng) -> Practice {
+  var sites = List<Site>()
+  for visits in frequencies {
+    plain = site(visits, rng.between(-60, 60), rng.between(-60, 60), rng.chance(0.2))
+    sites.push(if sites.is_empty() or rng.chance(0.2) { first_stop(plain) } else { plain })
+  }
+
+  practice_of(sites, day_minutes: 400, workdays: [:mon])
+}
+
+fn patterns_in(practice: Practice, days: Calendar) -> List<List<Day>> {
+  all_sites(practice).map(place => moves.visit_days(days, place))
+}
+
+// A search that always goes by its estimates misses some of these.
+test "with first stops, it finds the least driving of any valid calendar, if there is one" {
+  var rng = random.new(each(0..60))
+  practice = with_first_stops([:twice_monthly, :twice_monthly, :monthly, :monthly], edit rng)
+  expect valid_driving(practice, patterns_in(practice, improved(practice, 10 * small_effort)))
+    == least_driving(practice, [])
+}
+
+test "with first stops, it finds the least driving within the limit, and then the fewest moves" {
+  var rng = random.new(each(0..20))
+  practice = with_first_stops([:monthly, :twice_monthly, :monthly, :monthly, :monthly], edit rng)
+  var kept = any_patterns(practice, edit rng)
+  if rng.chance(0.5) { kept[rng.below(kept.size)].clear() }
+  limit = each(0, 1, 2, 5)
+  chosen = improve_kept(practice, kept, limit, 10 * small_effort)
+  expect valid_driving(practice, chosen).map(driving => (driving, count_moves(kept, chosen)))
+    == best_within(practice, kept, limit, [])
+}
+
+test "a month can have a first stop on every working day" {
+  var rng = random.new(each(0..5))
+  frequencies = List.filled(2, Frequency.weekly)
+    + List.filled(5, Frequency.twice_monthly)
+    + List.filled(2, Frequency.monthly)
+  sites =
+    frequencies.map(visits => first_stop(site(visits, rng.between(-60, 60), rng.between(-60, 60))))
+  practice = practice_of(sites)
+  days = improve(practice, calendar_of(any_patterns(practice, edit rng)), 5 * small_effort)
+  expect rules.find_breach(practice, days) is none
 }
