@@ -116,10 +116,11 @@ fn Search.best_from(edit self, take start: Draft, effort: Int, boldness: Int) ->
 
   while @effort_spent < effort {
     // To get out of a dead end, a round may add some driving, but less as the effort runs out. It
-    // may add overtime too, until a calendar is found that has none.
+    // may add overtime too, or now and then a clash, until a calendar is found that has none.
     allowance = @rng.between(0, average_trip * boldness / 100 * (effort - @effort_spent) / effort)
+    may_add_clash = best_cost.clashes > 0 and @rng.chance(0.05)
     limit = Cost {
-      clashes: current_cost.clashes,
+      clashes: if may_add_clash { best_cost.clashes + 1 } else { current_cost.clashes },
       overtime: if best_cost.overtime == 0 { 0 } else { current_cost.overtime + allowance },
       driving: current_cost.driving + allowance,
     }

@@ -250,3 +250,38 @@ test "a month can have a first stop on every working day" {
   days = improve(practice, calendar_of(any_patterns(practice, edit rng)), 5 * small_effort)
   expect rules.find_breach(practice, days) is none
 }
+
+// The quarantined first stops need 7 of the 16 working days, and few clean sites may make way. A
+// search that never lets a clash be added gets stuck on this.
+test "a kept month makes room for many new first stops" {
+  kept: List<(Site, List<Day>)> = [
+    (first_stop(site(:twice_monthly, -23, 12)), []),
+    (first_stop(site(:weekly, 16, -16)), [0, 7, 15, 22]),
+    (first_stop(site(:weekly, -16, 43, quarantined: true)), []),
+    (site(:weekly, -6, 35), [1, 8, 15, 22]),
+    (first_stop(site(:twice_monthly, 13, 26, quarantined: true)), []),
+    (first_stop(site(:monthly, -26, -20, quarantined: true)), [8]),
+    (first_stop(site(:monthly, 11, 31)), []),
+    (first_stop(site(:monthly, -33, 28)), []),
+    (site(:twice_monthly, 19, -1), [0, 15]),
+    (site(:weekly, -2, -34), [1, 8, 14, 21]),
+    (site(:twice_monthly, 20, 14), [11, 24]),
+    (site(:weekly, -34, -32), [0, 7, 15, 22]),
+    (site(:twice_monthly, 31, 4, quarantined: true), [8, 22]),
+    (site(:twice_monthly, -11, 39, quarantined: true), [10, 24]),
+    (site(:weekly, -36, -7, quarantined: true), [4, 11, 17, 24]),
+    (site(:monthly, -26, -20), [22]),
+    (site(:monthly, 40, -7), [24]),
+    (site(:weekly, 5, 9), [1, 7, 15, 22]),
+    (site(:monthly, -35, -14), [14]),
+    (site(:monthly, -30, 31, quarantined: true), [14]),
+    (site(:monthly, -29, 27), [25]),
+    (site(:twice_monthly, 32, 35), [10, 22]),
+    (site(:monthly, 23, -20, quarantined: true), [4]),
+    (site(:twice_monthly, -2, -38), [10, 25]),
+  ]
+  sites = kept.map(((pond, _)) => Site { ..pond, minutes: 35 })
+  practice = practice_of(sites, workdays: [:mon, :tue, :thu, :fri])
+  chosen = improve_kept(practice, kept.map(((_, days)) => days), limit: 4, effort: usual_effort)
+  expect valid_driving(practice, chosen) is not none
+}
