@@ -1,5 +1,5 @@
 import json
-import ./helpers { Pond, calendar_of, practice_of, site }
+import ./helpers { Pond, calendar_of, first_stop, practice_of, site }
 import ./kept { KeptCalendar }
 import ./month { Weekday }
 import ./plan { Keep }
@@ -93,6 +93,29 @@ test "on any working week, the printed days keep the rules" (ponds: FewPonds, we
   }
 }
 
+// Each can have a weekday of its own, with one to spare, so there's always a calendar.
+type FirstPonds = List<Pond> where it.size <= 4
+
+test "a first stop is printed first, and never before a clean site if it's quarantined" (
+  firsts: FirstPonds,
+  others: FewPonds,
+) {
+  plain = (firsts + others).map(
+    pond => site(pond.visits, pond.east / 3, pond.north / 3, pond.quarantined)
+  )
+  sites = plain[..firsts.size].map(pond => first_stop(pond)) + plain[firsts.size..]
+  practice = practice_of(sites, day_minutes: 1440)
+  (table, _) = plan_text(Plan(practice, effort: 30_000)).cut_text("\n\n")
+  rows = table.lines()[1..].map(line => read_line(line).1)
+  for stops in rows { expect stops.map(stop => stop.ends_with("[Q]")).is_sorted() }
+  for place, pond in firsts {
+    name = if pond.quarantined { "Pond {place} [Q]" } else { "Pond {place}" }
+    expect rows.filter_map(stops => stops.find(name)) == List.filled(pond.visits.visits, 0)
+  }
+
+  expect_round_trip(practice, effort: 30_000)
+}
+
 // What names are drawn from: the calendar's own marks, whole and in parts, and unseen characters.
 table Piece | text: Str {
   word      | "Mill"
@@ -165,8 +188,8 @@ test "no name of three pieces can be misread, beside a plain one" {
   expect_readable_stops([([:word], false), (name, each(false, true))])
 }
 
-fn expect_round_trip(practice: Practice) {
-  plan = Plan(practice, effort: 3000)
+fn expect_round_trip(practice: Practice, effort: Int = 3000) {
+  plan = Plan(practice, effort)
   if practice.sites.is_empty() { return }
 
   keep = Keep { calendar: KeptCalendar.parse(practice, plan_text(plan)), move_limit: 0 }

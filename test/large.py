@@ -62,7 +62,8 @@ def in_old_order(stops):
     stops = sorted(stops, key=SITES.index)
     points = [*(site["at"] for site in stops), HOME]
     minutes = [[drive_minutes(start, end) for end in points] for start in points]
-    return [stops[at] for at in route_planner.order_day(minutes, [site["quarantined"] for site in stops])]
+    route = [stops[at] for at in route_planner.order_day(minutes, [site["quarantined"] for site in stops])]
+    return sorted(route, key=lambda site: not site.get("first_stop"))
 
 
 def old_driving(workdays):
@@ -95,6 +96,7 @@ def check_calendar(calendar, workdays):
         assert quarantined == sorted(quarantined), line
         assert quarantined == [stop.endswith("[Q]") for stop in stops.split(" > ")], line
         assert route == in_old_order(route), line
+        assert not any(site.get("first_stop") for site in route[1:]), line
 
         driving = route_driving(route)
         length = driving + sum(site["minutes"] for site in route)
@@ -126,14 +128,16 @@ def day_names(days):
     return ", ".join(f"Week {day // 7 + 1} {WEEKDAYS[day % 7]}" for day in days)
 
 
+def check_given_back(printout):
+    Path("calendar.txt").write_text(printout)
+    calendar, _, changes = run({}, "--keep", "calendar.txt").split("\n\n")
+    assert calendar == printout.split("\n\n")[0] and changes == "No site's days change.\n"
+
+
 def check_keeping(printout, limit):
     """Gives a printout back, first as it is, and then after some edits to the practice."""
-    Path("calendar.txt").write_text(printout)
-    old_calendar = printout.split("\n\n")[0]
-    calendar, _, changes = run({}, "--keep", "calendar.txt").split("\n\n")
-    assert calendar == old_calendar and changes == "No site's days change.\n"
-
-    old_days, _ = check_calendar(old_calendar, WEEKDAYS[:5])
+    check_given_back(printout)
+    old_days, _ = check_calendar(printout.split("\n\n")[0], WEEKDAYS[:5])
     for site in SITES[:5]:
         site["quarantined"] = not site["quarantined"]
     SITES[5]["name"] = "New Pond"
@@ -155,7 +159,17 @@ def check_keeping(printout, limit):
     assert 0 < sum(line.startswith("Moved") for line in expected) <= limit, changes
 
 
+def check_first_stops():
+    """Makes six sites first stops, one of them quarantined, and gives that printout back."""
+    for at, site in enumerate(SITES[:6]):
+        site.update(first_stop=True, quarantined=at == 0)
+
+    printout = check_plan(WEEKDAYS[:5], {})
+    check_given_back(printout)
+
+
 SITES = make_sites(200)
 printout = check_plan(WEEKDAYS[:5], {})
 check_plan(WEEKDAYS[2:], {"workdays": ["wed", "thu", "fri", "sat", "sun"]})
 check_keeping(printout, limit=20)
+check_first_stops()
