@@ -95,10 +95,20 @@ pub fn order_day(practice: Practice, stops: [Place]) -> Route {
   if order.sorted() != positions { fail WrongAnswer.changed_stops }
   route = order.map(at => sorted[at])
   proof keeps_stops(sorted, order, route)
-  with_first_stops_in_front(practice, route)
+  driven = with_first_stops_in_front(practice, route)
+  prove driven.sorted() == sorted
+  prove is_arranged(practice, sorted, order, driven)
+  prove describes_stops(practice, sorted, minutes, quarantined)
+  driven
 }
 
 fn with_first_stops_in_front(practice: Practice, route: [Place]) -> Route {
+  claim result == first_stops_then_others(practice, route)
+  claim is_permutation(result, route)
+
+  // **Without a first stop, the old planner's order stands.**
+  claim if route.all(stop => not practice.is_first_stop(stop)) { result == route }
+
   route.filter(stop => practice.sites[stop].first_stop)
     + route.filter(stop => not practice.sites[stop].first_stop)
 }

@@ -70,7 +70,7 @@ pub spec fn is_valid(practice: Practice, days: [Route]) -> Bool {
     }
 }
 
-// The next two are the harms that the rules are there to prevent. Their days run on through any
+// The next three are the harms that the rules are there to prevent. Their days run on through any
 // number of months.
 
 // Fish are never left unseen. Whatever day it is, the vet will come within the longest gap.
@@ -92,6 +92,15 @@ pub proof fn no_visit_is_wasted(practice: Practice, days: [Route], place: Place,
   claim b - a >= practice.sites[place].visits.shortest_gap
 
   gaps_repeat(days, place, practice.sites[place].visits, a)
+}
+
+// A first stop never waits for another site. If it's quarantined, no clean site is seen that day.
+pub proof fn first_stop_is_safe(practice: Practice, days: [Route], place: Place, day: Int) {
+  require is_valid(practice, days), practice.is_first_stop(place), is_visited(days, place, day)
+  claim days[day % month_days].first() == place
+  claim if practice.sites[place].quarantined {
+    every stop in days[day % month_days] { practice.sites[stop].quarantined }
+  }
 }
 
 proof fn gaps_repeat(days: [Route], place: Place, frequency: Frequency, day: Int) {
