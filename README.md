@@ -26,8 +26,9 @@ Saved        35h 43m  (54%)
 The 24 sites of the sample take about a second, and 300 take about ten. The search may miss the best
 calendar, or on a very full month any that fits. `--effort 10` searches ten times as long.
 
-It exits with 1 if it finds no calendar that fits the working day, 2 for a bad file or option, 3 if
-the old planner raises an error or a calendar fails its check, and 4 if the output can't be written.
+It exits with 1 if it finds no calendar that fits the working day and the first stops, 2 for a bad
+file or option, 3 if the old planner raises an error or a calendar fails its check, and 4 if the
+output can't be written.
 If the Python is killed, or answers with something other than a list of the right kind, the program
 stops with 101.
 
@@ -54,7 +55,10 @@ Dropped Old Mill
 - Any other site, including a new one, may get any acceptable days, and doesn't count.
 - The new calendar starts when the old one's four weeks end. A *wait* runs from a site's last old
   visit to its first new one, and is overdue if it's longer than the site's longest gap. A settled
-  site is never made overdue, but another may be.
+  site is never made overdue, but another may be, since it gets the days with the least driving.
+- If the list says that a site is overdue, you can type better days for it into the kept calendar, in
+  place of its old ones, and run it again. If they're acceptable, the site is then settled on them.
+  The list compares with what you typed, so it won't remind you to phone that farm.
 
 You can also type the calendar by hand, with a row for each day, as in `Week 2 Tue Alder > Birch`.
 Lines that don't begin with "Week" are ignored. So are case, extra spaces, the printed times, the
@@ -69,7 +73,8 @@ it has no rows, a malformed row, two rows for a day, or a name twice in a row.
   "day_minutes": 480,
   "workdays": ["mon", "tue", "thu"],
   "sites": [
-    {"name": "Alder Springs", "at": {"lat": 44.0, "lon": -91.7}, "visits": "weekly", "minutes": 45},
+    {"name": "Alder Springs", "at": {"lat": 44.0, "lon": -91.7}, "visits": "weekly", "minutes": 45,
+     "first_stop": true},
     {"name": "Birch Coulee", "at": {"lat": 44.1, "lon": -91.6}, "visits": "monthly", "minutes": 30,
      "quarantined": true}
   ]
@@ -86,22 +91,36 @@ it has no rows, a malformed row, two rows for a day, or a name twice in a row.
 | `visits` | `weekly` (6 to 8 days apart), `twice_monthly` (12 to 16) or `monthly` (28) |
 | `minutes` | How long a visit takes |
 | `quarantined` | False if it's left out |
+| `first_stop` | Whether the site has to be the first stop of the day. False if it's left out |
+
+### First stops
+The old planner orders a day as usual, and then its first stop goes to the front. The times and the
+choice of days go by that order, in the old calendar too. The printout has no mark for it.
+
+- Two first stops never share a day. With `--keep`, it takes a move to part two settled ones.
+- A first stop that's quarantined is still first, so only quarantined sites can share its days. With
+  `--keep`, it takes moves to part it from settled clean ones.
 
 ## What's proved and what's tested
 **Checked on every run.** A calendar is only printed if it's valid: every site gets exactly its
 visits, with acceptable gaps even across the month's end, no clean site follows a quarantined one on
-the same day, days off are free, and no day is too long. The old planner is then asked about each of
-its days again, and has to give the same order. With `--keep`, it's also checked that at most `--moves`
-settled sites have different days, and that none of them is overdue.
+the same day, a first stop is first on each of its days, days off are free, and no day is too long.
+The old planner is then asked about each of its days again, and has to give the same order, once any
+first stop is in front. With `--keep`, it's also checked that at most `--moves` settled sites have
+different days, and that none of them is overdue.
 
 **Proved,** whatever the search and the Python return:
 - The check of validity accepts exactly the valid calendars. The check of moves accepts exactly those
   that keep the limit and make no settled site overdue. No calendar is printed without passing all
   of its checks.
 - When that check finds a day too long, the day is too long, and no day of that calendar is longer.
+  When it finds a day with more than one first stop, that's the earliest such day.
+- In a valid calendar, no clean site shares a day with a quarantined first stop.
+- Each day of both calendars is in the order that the Python answered, except that its first stops
+  are in front. They keep their order, and so do the others. A day without one isn't reordered.
 - If the old calendar is valid, the plan has no more driving than it. The two are compared on every
   run, and the old one is kept unless the new one is valid and shorter.
-- The old calendar has the days and the orders that the Python answered, when it was given this
+- The old calendar has the days that the Python answered, and the Python was given this
   practice's visits, workdays, drives and quarantines. With `--keep`, its days are instead those that
   were read from the named file, and the limit is the one that `--moves` gave.
 - If a kept calendar is valid and no moves are allowed, every site keeps its days.
@@ -138,9 +157,10 @@ and not that one will be found, or that the program can't crash.
 - The layout and headings of the text, its counts of days, the percentage saved, the remark that the
   old calendar was kept, the reasons and error messages, and which exit code a failure gets.
 - That the search finds a good calendar, and the same one each time. On small practices it's compared
-  with trying every calendar, for the driving and for the number of moves.
+  with trying every calendar, for the driving and for the number of moves, with and without first
+  stops.
 
 The tests read the printed calendar back, on generated practices with any working week.
-test/large.py does that from scratch for 200 sites, with and without weekend work, and calls the old
-planner itself to check each day's order and the old driving. It then gives a printout back, as it
-is and after edits, and checks the list of who to phone.
+test/large.py does that from scratch for 200 sites, with and without weekend work and first stops,
+and calls the old planner itself to check each day's order and the old driving. It also gives a
+printout back, as it is and after edits, and checks the list of who to phone.
