@@ -139,7 +139,8 @@ fn shortest_detour(practice: Practice, route: Route, place: Place) -> Detour {
 
   length = day_length(practice, route)
   added_overtime = overtime(practice, length + driving + site.minutes) - overtime(practice, length)
-  added_clashes = clashes_with(practice, route, place)
+  rivals = if site.first_stop { route.size } else { first_stop_count(practice, route) }
+  added_clashes = clashes_with(practice, route[..rivals], place)
   Detour { position, cost: Cost { clashes: added_clashes, overtime: added_overtime, driving } }
 }
 

@@ -161,6 +161,10 @@ fn Search.best_from(edit self, take start: Draft, effort: Int, boldness: Int) ->
 
 // Picks a site and its neighbors, or now and then the sites of two days.
 fn Search.pick_sites(edit self, draft: Draft) -> List<Place> {
+  // A quarantined first stop may need a whole day cleared, which would take many small rounds.
+  clashing_days = draft.days.filter(route => clashes(@practice, route) > 0)
+  if @rng.choice(clashing_days) is some(route) and @rng.chance(0.2) { return route }
+
   if @rng.chance(0.2) {
     busy_days = draft.days.filter(route => not route.is_empty())
     return Set.of(@rng.sample(busy_days, min(2, busy_days.size)).join([])).keys()
@@ -232,9 +236,13 @@ fn Search.move_sites(edit self, edit draft: Draft, take places: List<Place>) {
   for place in places { draft.remove(place) }
 
   // It often helps if the frequent visits go first, so that the rarer ones can join their trips.
+  // First stops go ahead of those, while there are still days that suit them.
   @rng.shuffle(edit places)
   if @rng.chance(0.5) {
-    places.sort_by(place => -@practice.sites[place].visits.visits)
+    places.sort_by(place => {
+      site = @practice.sites[place]
+      (not site.first_stop, -site.visits.visits)
+    })
   }
 
   for place in places {
