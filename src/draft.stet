@@ -94,14 +94,21 @@ pub fn Draft.add(
   require not choices.is_empty()
 
   detours = @days.map(route => shortest_detour(practice, route, place))
-  costs = choices.map(pattern => {
+  var least = (Cost {}, false, false), cheapest = List<Size>()
+  for at, pattern in choices {
     var cost = Cost {}
     for day in pattern { cost = cost.plus(detours[day].cost) }
-    (cost, pattern != favorite, pattern.any(day => day % 7 != pattern[0] % 7))
-  })
+    if at > 0 and cost > least.0 { continue }
 
-  least = costs.min() else panic("there's a cost for each choice")
-  cheapest = List.filled_by(choices.size, at => at).filter(at => costs[at] == least)
+    rank = (cost, pattern != favorite, pattern.any(day => day % 7 != pattern[0] % 7))
+    if at == 0 or rank < least {
+      least = rank
+      cheapest.clear()
+    }
+
+    if rank == least { cheapest.push(at) }
+  }
+
   for day in choices[cheapest[rng.below(cheapest.size)]] {
     @days[day].insert(detours[day].position, place)
   }
