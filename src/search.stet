@@ -162,8 +162,11 @@ fn Search.best_from(edit self, take start: Draft, effort: Int, boldness: Int) ->
 // Picks a site and its neighbors, or now and then the sites of two days.
 fn Search.pick_sites(edit self, draft: Draft) -> List<Place> {
   // A quarantined first stop may need a whole day cleared, which would take many small rounds.
+  // That's its own day, or another if it shares that with a second one.
   clashing_days = draft.days.filter(route => clashes(@practice, route) > 0)
-  if @rng.choice(clashing_days) is some(route) and @rng.chance(0.2) { return route }
+  if @rng.choice(clashing_days) is some(route) and @rng.chance(0.2) {
+    return Set.of(route + draft.days[@rng.below(month_days)]).keys()
+  }
 
   if @rng.chance(0.2) {
     busy_days = draft.days.filter(route => not route.is_empty())

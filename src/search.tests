@@ -285,3 +285,15 @@ test "a kept month makes room for many new first stops" {
   chosen = improve_kept(practice, kept.map(((_, days)) => days), limit: 4, effort: usual_effort)
   expect valid_driving(practice, chosen) is not none
 }
+
+// This effort allows about as few rounds as a practice of 1,000 sites gets.
+test "crowded days are cleared for two quarantined first stops" {
+  var rng = random.new(each(0..5))
+  sick = first_stop(site(:twice_monthly, 30, quarantined: true))
+  clean = List.filled_by(160, _ => {
+    Site { ..site(:twice_monthly, rng.between(-20, 20), rng.between(-20, 20)), minutes: 1 }
+  })
+
+  practice = practice_of([sick, sick] + clean, day_minutes: 1440, workdays: [:mon, :tue])
+  expect rules.find_breach(practice, improved(practice, 10 * small_effort)) is none
+}
