@@ -58,7 +58,8 @@ Dropped Old Mill
   site is never made overdue, but another may be, since it gets the days with the least driving.
 - If the list says that a site is overdue, you can type better days for it into the kept calendar, in
   place of its old ones, and run it again. If they're acceptable, the site is then settled on them.
-  The list compares with what you typed, so it won't remind you to phone that farm.
+  The list compares with what you typed, so it won't remind you to phone that farm. With `--moves`,
+  the site may be moved again, and be overdue with no warning, so check its first visit yourself.
 
 You can also type the calendar by hand, with a row for each day, as in `Week 2 Tue Alder > Birch`.
 Lines that don't begin with "Week" are ignored. So are case, extra spaces, the printed times, the
@@ -110,23 +111,24 @@ first stop is in front. With `--keep`, it's also checked that at most `--moves` 
 different days, and that none of them is overdue.
 
 **Proved,** whatever the search and the Python return:
-- The check of validity accepts exactly the valid calendars. The check of moves accepts exactly those
-  that keep the limit and make no settled site overdue. No calendar is printed without passing all
-  of its checks.
-- When that check finds a day too long, the day is too long, and no day of that calendar is longer.
-  When it finds a day with more than one first stop, that's the earliest such day.
+- No calendar is printed without passing those checks.
+- The check of validity accepts exactly the valid calendars. If it finds a day too long, that day is
+  too long, and no other is longer. If it finds a day with more than one first stop, that's the
+  earliest such day.
+- The check of moves accepts exactly the calendars that keep to `--moves` and make no settled site
+  overdue.
 - In a valid calendar, no clean site shares a day with a quarantined first stop.
 - Each day of both calendars is in the order that the Python answered, except that its first stops
   are in front. They keep their order, and so do the others. A day without one isn't reordered.
-- If the old calendar is valid, the plan has no more driving than it. The two are compared on every
-  run, and the old one is kept unless the new one is valid and shorter.
+- If the old calendar is valid, the printed one has no more driving. The two are compared on every
+  run, and the old one is printed if the search did worse.
 - The old calendar has the days that the Python answered, and the Python was given this
   practice's visits, workdays, drives and quarantines. With `--keep`, its days are instead those that
   were read from the named file, and the limit is the one that `--moves` gave.
 - If a kept calendar is valid and no moves are allowed, every site keeps its days.
 - As a valid calendar repeats, through any number of months, no site waits longer than its longest
   gap, or is seen on two days that are closer than its shortest.
-- The plan is for the sites, home, speed and working week that were read from the named file.
+- The calendar is for the sites, home, speed and working week that were read from the named file.
 - The table of drives has every pair of places. Each entry is the estimate for those two places, at
   the file's speed.
 - The printed calendar has one row for each day with visits, in order, and no others. A row has its
@@ -145,10 +147,15 @@ calendar return, and from the answers that come back from Python. They end at th
 given to the library that lines up the columns. They say what's true of a calendar that's printed,
 and not that one will be found, or that the program can't crash.
 
+The gaps are proved within one repeating calendar, and not for the change from an old one to a new
+one. There, a site's first visit may come too soon, even for a monthly site. Only a settled site is
+proved not to be overdue, and that takes the kept calendar's days as visits that really happened.
+
 **Only tested:**
 - Reading the JSON and the kept calendar, finding the dropped names, and refusing a bad file. So it's
   only tested that a printout, given back, gives the same calendar.
 - What a line of the list says besides the name: Moved or New, the days, the wait and "overdue".
+- That the old calendar is kept if it's valid and the search only ties with it.
 - That no settled site moves if it could go back alone, with the calendar valid and no more driving.
 - That a printed name can't be taken for a quarantine mark, for two stops or for another site's name.
   Letters that only look alike, such as a Latin and a Cyrillic a, aren't caught.
