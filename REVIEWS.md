@@ -42,3 +42,48 @@ What I tried, with the built program:
    get any days, and are listed as New or Moved, so only a careful reader of the list will notice.
 
 The question in NOTES.md about a quarantined first stop is still open. It works as described there.
+
+## 2027-01-08, a second look at the same code (0fd40f5)
+**No bug found.** Four more things are listed below, for the owner to decide.
+
+What I tried, with the built program, where the first review hadn't looked:
+- 800 small practices without `--keep`, against trying every calendar. They all agreed on whether
+  there's one, and all but one on the driving. That one was 7 minutes over, even with `--effort 100`.
+- 154 practices run again with the day cut to the longest printed one, then with first stops that
+  the printout already met, then with every day a workday. Each run found a calendar.
+- 200 nearly full months, built from a known calendar. See item 9.
+- 283 printouts with up to 8 sites left out or given bad days. Each was mended, and its days, times,
+  old driving and list of who to phone, with the waits and "overdue", matched my own working.
+- 4,896 names with control characters, invisible marks, accents and odd spaces, also next to `>` and
+  inside `[Q]`. Each was refused, or was read back from its printout as the same site.
+- 100 printouts given back with the sites in another order, or with one dropped. See items 6 and 7.
+- The Python killed or paused, six runs at once, a link to the program, an empty environment, a stray
+  route_planner.py, bad options, the date line, the pole, and a day that fits to the minute.
+- Time and memory. 300 sites took under 6 s and 17 MB, even all in one spot or all new. 100 sites
+  with `--effort 100` took 5 minutes and 508 MB. I stopped the sample with `--effort 1000` at 400 s.
+
+### For the owner to decide
+In 6 and 7, home is at (0, 0) as (lat, lon), the speed is 60, the day is 480 minutes, Monday is the
+only workday, and each site is monthly and takes 30 minutes. Both follow the tickets, which have the
+old planner order each day afresh and only then move a first stop, so I don't count them as bugs.
+
+6. **Just sorting the practice file can get the kept calendar refused.** List A (0.5, 0.3),
+   B (-0.3, 0.5), C (0.6, -0.5), which is a first stop, and D (0.6, -0.6). The printout has
+   `C > D > A > B`, 7h 57m long. List them as D, C, B, A, and keep that printout. The exit code is 1,
+   and the day "is 2h 45m too long, with C > B > A > D". The message suggests more moves, though
+   nobody needs to move. It can happen without a first stop too. Of 100 practices of up to 30 sites,
+   sorting changed a day's drive in 16, and got one more refused. Should the file's order matter?
+7. **Dropping a site can make its day much longer.** List A (0.6, 0.5), which is a first stop,
+   B (-0.6, -0.3), C (0.6, 0.5) and D (0.1, 0). The printout has `A > C > D > B`, 7h 26m long. Take
+   D out of the practice, and keep that printout. The exit code is 1, and the day "is 1h 46m too long,
+   with A > B > C", which drives twice to the spot that A and C share. In 13 of the 100 practices,
+   there was a site whose loss got the calendar refused, with a day up to 40 minutes too long. Should
+   a kept day be allowed to keep its order, where that's shorter?
+8. **"Too long" can overstate how much longer the working day has to be.** Give the sample only
+   Mondays and Tuesdays, and a day of 400 minutes. The message says that a day "is 2h 13m too long",
+   yet 50 more minutes are enough for a calendar. The best one is chosen by its total overtime, which
+   may pile up on one day. Should it be the one whose longest day is shortest?
+9. **On a very full month, the search does sometimes miss, as README.md warns.** Two of the 200 exited
+   with 1 though a calendar fits. One had 135 sites and at least 15 minutes to spare each day, and
+   failed with `--effort 10` too. Another practice, of 24 sites, got 10h 18m of driving where
+   `--effort 10` gave 8h 24m. The rest drove at most 7% more than the known calendar.
