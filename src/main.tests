@@ -612,3 +612,104 @@ test "there's no calendar if a quarantined first stop leaves no day for a clean 
   expect line.starts_with("fish-vet: found no calendar that suits the first stops.")
   expect line.ends_with("Mon has a clean site after a quarantined one")
 }
+
+// A first stop, a site at the same spot, and one on the other side of home.
+fn far_sides() -> List<Text> {
+  [farm("Alder", 0.6, 0.5, first_stop: true), farm("Birch", -0.6, -0.3), farm("Cedar", 0.6, 0.5)]
+}
+
+test "a day that loses a site just skips it, if that's the shorter drive" {
+  printout = """
+    Day         Driving  Length  Visits in order ([Q] is quarantined)
+    Week 2 Mon   5h 26m  7h 26m  Alder > Cedar > Dahl > Birch
+
+    Old driving  8h 42m  on 4 days
+    New driving  5h 26m  on 1 day
+    Saved        3h 16m  (37%)
+
+    """
+  expect run_keeping(farms(far_sides(), `"mon"`), printout) == 0
+  expect Stdout.out == """
+    Day         Driving  Length  Visits in order ([Q] is quarantined)
+    Week 2 Mon   5h 23m  6h 53m  Alder > Cedar > Birch
+
+    Old driving  5h 23m  on 1 day
+    New driving  5h 23m  on 1 day
+    Saved        0h 00m
+    No better calendar was found, so this is the old one.
+
+    Dropped Dahl
+
+    """
+}
+
+test "a kept day stays as it was when the practice's sites are listed in another order" {
+  entries: List<Text> = [
+    farm("Dahl", 0.6, -0.6),
+    farm("Cedar", 0.6, -0.5, first_stop: true),
+    farm("Birch", -0.3, 0.5),
+    farm("Alder", 0.5, 0.3),
+  ]
+  printout = """
+    Day         Driving  Length  Visits in order ([Q] is quarantined)
+    Week 2 Mon   5h 57m  7h 57m  Cedar > Dahl > Alder > Birch
+
+    Old driving  10h 24m  on 4 days
+    New driving   5h 57m  on 1 day
+    Saved         4h 27m  (42%)
+
+    """
+  expect run_keeping(farms(entries, `"mon"`), printout) == 0
+  expect Stdout.out == """
+    Day         Driving  Length  Visits in order ([Q] is quarantined)
+    Week 2 Mon   5h 57m  7h 57m  Cedar > Dahl > Alder > Birch
+
+    Old driving  5h 57m  on 1 day
+    New driving  5h 57m  on 1 day
+    Saved        0h 00m
+    No better calendar was found, so this is the old one.
+
+    No site's days change.
+
+    """
+}
+
+test "a row's order isn't kept if it has a clean site after a quarantined one, or only ties" {
+  practice = farms([
+    farm("Alder", 0.0, 0.3),
+    farm("Birch", 0.4, 0.4, quarantined: true),
+    farm("Cedar", 0.35, 0.0),
+    farm("Dahl", 0.0, -0.3),
+    farm("Elm", -0.2, -0.5),
+  ])
+  expect run_keeping(practice, "Week 1 Mon Alder > Birch > Cedar\nWeek 2 Tue Elm > Dahl\n") == 0
+  expect Stdout.out == """
+    Day         Driving  Length  Visits in order ([Q] is quarantined)
+    Week 1 Mon   3h 14m  4h 44m  Alder > Cedar > Birch [Q]
+    Week 2 Tue   2h 06m  3h 06m  Dahl > Elm
+
+    Old driving  5h 20m  on 2 days
+    New driving  5h 20m  on 2 days
+    Saved        0h 00m
+    No better calendar was found, so this is the old one.
+
+    No site's days change.
+
+    """
+}
+
+test "a kept day that gains a site is ordered afresh, and is compared with its row's order" {
+  practice = farms(far_sides() + [farm("Dahl", 0.1, 0.0)], `"mon"`)
+  expect run_keeping(practice, "Week 2 Mon Alder > Cedar > Birch\nWeek 3 Mon Dahl\n", moves: 1) == 0
+  expect Stdout.out == """
+    Day         Driving  Length  Visits in order ([Q] is quarantined)
+    Week 2 Mon   5h 26m  7h 26m  Alder > Cedar > Dahl > Birch
+
+    Old driving  5h 47m  on 2 days
+    New driving  5h 26m  on 1 day
+    Saved        0h 21m  (6%)
+
+    Moved Dahl from Week 3 Mon to Week 2 Mon (21-day wait)
+
+    """
+}
