@@ -1,12 +1,12 @@
 // The calendar that the vet is given. Nothing is proved about the search or the Python, so their
 // calendars are checked here, and the claims say that no Plan can skip the check.
-import ./calendar { Calendar, driving, exact_driving }
+import ./calendar { Calendar, Route, driving, exact_day_length, exact_driving }
 import ./kept { KeptCalendar }
 import ./month { Day }
 import ./moves { MoveLimit, keeps_move_limit }
 import ./old_planner { is_in_driving_order, is_old_calendar, is_ordered_afresh }
 import ./practice { Practice }
-import ./rules { Breach, find_breach, is_valid }
+import ./rules { Breach, find_breach, is_safe_order, is_valid }
 import ./search
 
 // A calendar to start from in place of the old planner's, and how far the plan may stray from it.
@@ -39,6 +39,16 @@ pub data ReorderedDay { day: Day }
 // The search moved too many settled sites, or made one overdue.
 pub data ForbiddenMove {}
 
+// **A day with its kept row's sites never takes longer than the row does,** unless the row's order
+// breaks a rule.
+spec fn is_no_longer_than_kept(practice: Practice, days: [Route], rows: [Route]) -> Bool {
+  days.size == rows.size and every day, row in rows {
+    if is_permutation(days[day], row) and is_safe_order(practice, row) {
+      exact_day_length(practice, days[day]) <= exact_day_length(practice, row)
+    }
+  }
+}
+
 pub fn Plan.new(practice: Practice, effort: Int, keep: Keep? = none) -> Plan {
   claim if succeeds { identical(result.practice, practice) and result.keep == keep }
   claim if succeeds and keep is none { is_old_calendar(practice, result.old_days) }
@@ -49,6 +59,11 @@ pub fn Plan.new(practice: Practice, effort: Int, keep: Keep? = none) -> Plan {
   // **The daily ordering is kept.**
   claim if succeeds {
     every route in result.days { is_in_driving_order(practice, route) }
+  }
+
+  claim if succeeds and keep is some(given) {
+    is_no_longer_than_kept(practice, result.old_days, given.calendar.days)
+      and is_no_longer_than_kept(practice, result.days, given.calendar.days)
   }
 
   old_days = match keep {

@@ -1,9 +1,11 @@
 import json
+import random
 import ./helpers { Pond, calendar_of, first_stop, practice_of, site }
 import ./kept { KeptCalendar }
 import ./month { Weekday }
 import ./plan { Keep }
 import ./patterns
+import ./practice { Description }
 
 expect [hours(0), hours(65), hours(6000)] == ["0h 00m", "1h 05m", "100h 00m"]
 
@@ -218,6 +220,53 @@ test "any name of three pieces is read back from a printed row, wherever it is i
   days[1] = days[0].reversed()
   expect KeptCalendar.parse(practice, calendar_table(practice, days))
     == KeptCalendar { days, dropped: [] }
+}
+
+// Each site has a rank in the edited practice file, or none if it's dropped.
+type EditedPonds = List<(Pond, u8?)> where it.size <= 10
+
+test "dropping or reordering sites never makes a day of a kept printout longer" (
+  ponds: EditedPonds,
+  has_first_stop: Bool,
+) {
+  var sites =
+    ponds.map(((pond, _)) => site(pond.visits, pond.east / 3, pond.north / 3, pond.quarantined))
+  if has_first_stop and not sites.is_empty() { sites[0] = first_stop(sites[0]) }
+  ranks = ponds.map(((_, rank)) => rank)
+  expect_no_longer_day(practice_of(sites, day_minutes: 1440), ranks)
+}
+
+// Drawn practices are seldom busy enough for the old planner's order to change much. These sites
+// are on a coarse grid, since it's in a tie that the planner goes by the order of the file.
+test "no day of a busy printout gets longer when sites are dropped or reordered" {
+  var rng = random.new(each(0..40))
+  var sites = List.filled_by(16, _ => {
+    site(:twice_monthly, 10 * rng.between(-4, 4), 10 * rng.between(-4, 4), rng.chance(0.2))
+  })
+
+  if rng.chance(0.5) { sites[0] = first_stop(sites[0]) }
+  drop_chance = each(0.0, 0.2)
+  ranks = sites.map(_ => if rng.chance(drop_chance) { none } else { u8.of(rng.below(256)) })
+  expect_no_longer_day(practice_of(sites, day_minutes: 720), ranks)
+}
+
+fn expect_no_longer_day(practice: Practice, ranks: [u8?]) {
+  if practice.sites.is_empty() { return }
+  printed = Plan(practice, effort: 30_000)
+
+  staying = List.filled_by(ranks.size, at => at).filter(at => ranks[at] is not none)
+  edited = Practice(Description {
+    home: practice.home_at,
+    speed_kmh: practice.speed_kmh,
+    day_minutes: practice.day_minutes,
+    sites: staying.sorted_by(at => ranks[at] else 0).map(at => practice.sites[at]),
+  })
+
+  keep = Keep { calendar: KeptCalendar.parse(edited, plan_text(printed)), move_limit: 0 }
+  for day, route in Plan(edited, effort: 3000, keep: keep).days {
+    expect route_driving(edited, route) <= route_driving(practice, printed.days[day])
+    expect day_length(edited, route) <= day_length(practice, printed.days[day])
+  }
 }
 
 // Each site has a pattern that suits it, or else any days at all.

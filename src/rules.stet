@@ -47,6 +47,10 @@ pub spec fn has_first_stop_first(practice: Practice, route: [Place]) -> Bool {
   }
 }
 
+pub spec fn is_safe_order(practice: Practice, route: [Place]) -> Bool {
+  has_first_stop_first(practice, route) and has_quarantined_last(practice, route)
+}
+
 spec fn has_several_first_stops(practice: Practice, route: [Place]) -> Bool {
   route.count(stop => practice.is_first_stop(stop)) > 1
 }
