@@ -13,8 +13,9 @@
 4. I never work on a day off, or for longer than my working day.
 5. If the old calendar keeps rules 1 to 4 and 11, the new one never has more driving. With `--keep`,
    the old calendar is the kept one.
-6. A day's order is always the old planner's, with any first stop then moved to the front, even where
-   a shorter one exists.
+6. A day's order is the old planner's, with any first stop then moved to the front, even where a
+   shorter one exists. The one exception is a day with exactly the sites of its own kept row, less
+   dropped names. It keeps the row's order if that drives less and keeps rules 3 and 11.
 7. The printed calendar shows every visit, on its own day and in its order. Each site reads as one
    stop, under a name of its own, and has [Q] only if it's quarantined.
 8. With `--keep`, at most `--moves` settled sites get different days, and none of them is overdue.
@@ -22,6 +23,9 @@
 10. Any printout with visits, given back with the same practice and no moves, gives the same calendar.
 11. A site that asks to be the first stop is the first stop on every day that it's visited, so two
     such sites never share a day.
+12. With no moves, dropping or reordering the practice's sites never makes a day of its kept printout
+    longer.
+13. Without `--keep`, nothing that's done for kept calendars changes an answer.
 
 ## Other rules
 - The same files and options always give the same calendar.

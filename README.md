@@ -53,6 +53,11 @@ Dropped Old Mill
   settled sites (0 to 1000, default 0) get different days. Within that, the search seeks the least
   driving, and then the fewest moves. If a day has become too long, it may need more moves.
 - Any other site, including a new one, may get any acceptable days, and doesn't count.
+- A day that has exactly the sites of its own kept row, less any dropped names, keeps the row's order
+  if that drives less than the old planner's, has no first stop after another site, and has no clean
+  site after a quarantined one. Today's practice decides all three. Any other day, or a tie, gets the
+  old planner's order. Both calendars and the choice of days go by this, so with no moves, dropping
+  sites or sorting the practice file never makes a day of its printout longer.
 - The new calendar starts when the old one's four weeks end. A *wait* runs from a site's last old
   visit to its first new one, and is overdue if it's longer than the site's longest gap. A settled
   site is never made overdue, but another may be, since it gets the days with the least driving.
@@ -62,8 +67,8 @@ Dropped Old Mill
   the site may be moved again, and be overdue with no warning, so check its first visit yourself.
 
 You can also type the calendar by hand, with a row for each day, as in `Week 2 Tue Alder > Birch`.
-Lines that don't begin with "Week" are ignored. So are case, extra spaces, the printed times, the
-order of the names and any `[Q]`. Names that aren't in the practice are dropped. A file is refused if
+Lines that don't begin with "Week" are ignored. So are case, extra spaces, the printed times and any
+`[Q]`. Names that aren't in the practice are dropped. A file is refused if
 it has no rows, a malformed row, two rows for a day, or a name twice in a row.
 
 ## The practice file
@@ -107,8 +112,8 @@ choice of days go by that order, in the old calendar too. The printout has no ma
 visits, with acceptable gaps even across the month's end, no clean site follows a quarantined one on
 the same day, a first stop is first on each of its days, days off are free, and no day is too long.
 The old planner is then asked about each of its days again, and has to give the same order, once any
-first stop is in front. With `--keep`, it's also checked that at most `--moves` settled sites have
-different days, and that none of them is overdue.
+first stop is in front, unless the day rightly keeps its row's order. With `--keep`, it's also checked
+that at most `--moves` settled sites have different days, and that none of them is overdue.
 
 **Proved,** whatever the search and the Python return:
 - No calendar is printed without passing those checks.
@@ -120,6 +125,10 @@ different days, and that none of them is overdue.
 - In a valid calendar, no clean site shares a day with a quarantined first stop.
 - Each day of both calendars is in the order that the Python answered, except that its first stops
   are in front. They keep their order, and so do the others. A day without one isn't reordered.
+  With `--keep`, a day has its row's order instead exactly when the row has the same sites, drives
+  less, has no first stop after another site and has no clean site after a quarantined one.
+- A day with exactly its kept row's sites never takes longer than it would in the row's order, unless
+  that order breaks one of those two rules.
 - If the old calendar is valid, the printed one has no more driving. The two are compared on every
   run, and the old one is printed if the search did worse.
 - The old calendar has the days that the Python answered, and the Python was given this
@@ -154,6 +163,8 @@ proved not to be overdue, and that takes the kept calendar's days as visits that
 **Only tested:**
 - Reading the JSON and the kept calendar, finding the dropped names, and refusing a bad file. So it's
   only tested that a printout, given back, gives the same calendar.
+- That dropping or reordering the practice's sites never makes a day of its kept printout longer.
+  That also takes reading the rows, and estimates in which skipping a stop adds no driving.
 - What a line of the list says besides the name: Moved or New, the days, the wait and "overdue".
 - That the old calendar is kept if it's valid and the search only ties with it.
 - That no settled site moves if it could go back alone, with the calendar valid and no more driving.
@@ -170,4 +181,5 @@ proved not to be overdue, and that takes the kept calendar's days as visits that
 The tests read the printed calendar back, on generated practices with any working week.
 test/large.py does that from scratch for 200 sites, with and without weekend work and first stops,
 and calls the old planner itself to check each day's order and the old driving. It also gives a
-printout back, as it is and after edits, and checks the list of who to phone.
+printout back, as it is and after edits, and checks each day's order, that no day gets longer when
+sites are dropped or shuffled, and the list of who to phone.

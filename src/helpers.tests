@@ -1,7 +1,8 @@
 // Builds small practices and calendars for the tests.
-import ./calendar { Calendar, Route }
+import ./calendar { Calendar, Route, route_driving }
 import ./month { Day, Frequency, Weekday }
-import ./practice { Description, Minutes, Practice, Site, Workdays }
+import ./old_planner
+import ./practice { Description, Minutes, Place, Practice, Site, Workdays }
 import ./roads { Point }
 
 // A point that's this many minutes east and north of home. It's a hair closer, since drives are
@@ -41,6 +42,18 @@ pub fn calendar_of(days_by_site: [List<Day>]) -> Calendar {
   }
 
   routes
+}
+
+// A plain model of how a day is ordered, given its row in a kept calendar.
+pub fn order_by_hand(practice: Practice, stops: [Place], row: Route) -> Route {
+  planned = old_planner.order_day(practice, stops)
+  if Set.of(row) != Set.of(stops) { return planned }
+  for at in 1..row.size {
+    (earlier, later) = (practice.sites[row[at - 1]], practice.sites[row[at]])
+    if later.first_stop or (earlier.quarantined and not later.quarantined) { return planned }
+  }
+
+  if route_driving(practice, row) < route_driving(practice, planned) { row } else { planned }
 }
 
 // A generated site, up to three hours from home.

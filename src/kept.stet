@@ -6,7 +6,7 @@ import ./names { as_read }
 import ./practice { Place, Practice }
 
 pub data KeptCalendar {
-  days: Calendar,       // each day's sites, which aren't yet in driving order
+  days: Calendar,       // each day's sites, in its row's order
   dropped: List<Text>,  // the names that aren't in the practice, as they first appear
 }
 

@@ -221,7 +221,7 @@ fn run_keeping(source: Str, calendar: Str, moves: Int? = none) -> u8 {
   main()
 }
 
-test "a kept printout is ordered afresh, with today's quarantines" {
+test "a kept printout is ordered by today's quarantines" {
   practice = farms([
     farm("Alder", 0.0, 1.0, quarantined: true),
     farm("Birch", 0.1, 1.1),

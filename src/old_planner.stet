@@ -145,31 +145,3 @@ pub fn old_calendar(practice: Practice) -> Calendar {
 
   routes
 }
-
-// **The calendar has the kept one's visits,** and each day is in driving order.
-pub spec fn is_ordered_afresh(practice: Practice, days: [Route], kept_days: [Route]) -> Bool {
-  days.size == kept_days.size
-    and (every day, route in days { is_permutation(route, kept_days[day]) })
-    and every route in days { is_in_driving_order(practice, route) }
-}
-
-pub fn order_days(practice: Practice, days: Calendar) -> Calendar {
-  claim if succeeds { is_ordered_afresh(practice, result, days) }
-
-  var routes = calendar.empty()
-  for day in 0..month_days { routes[day] = order_day(practice, days[day]) }
-  routes
-}
-
-// Asks the old planner about each day again, and returns one that it would drive in another order.
-pub fn find_reordered_day(practice: Practice, days: Calendar) -> Day? {
-  claim if succeeds and result is none {
-    every route in days { is_in_driving_order(practice, route) }
-  }
-
-  for day in 0..month_days {
-    if order_day(practice, days[day]) != days[day] { return day }
-  }
-
-  none
-}

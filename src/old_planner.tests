@@ -56,24 +56,6 @@ test "first stops go to the front, and nothing else changes order" (ponds: Marke
     == order_day(practice_of(plain), stops).sorted_by(stop => not ponds[stop].3)
 }
 
-test "a day whose first stop isn't in front is found" {
-  practice = practice_of([first_stop(site(:monthly, 20)), site(:monthly, 10)])
-  var days = calendar_of([[3], [3]])
-  expect find_reordered_day(practice, days) is none
-  days[3].reverse()
-  expect find_reordered_day(practice, days) == 3
-}
-
-test "a day in another order is found, even if its drive is no longer" {
-  practice = practice_of([site(:monthly, 20), site(:monthly, 10)])
-  day = Day(each(0..28))
-  var days = calendar.empty()
-  days[day] = [1, 0]
-  expect find_reordered_day(practice, days) is none
-  days[day] = [0, 1]
-  expect find_reordered_day(practice, days) == day
-}
-
 test "an order that drops, repeats or invents a stop is refused" {
   practice = practice_of([site(:weekly, 1), site(:weekly, 2)])
   orders: List<List<Int>> = [[0], [0, 0], [0, 2], [-1, 0], [0, 1, 1]]

@@ -1,12 +1,13 @@
 // The calendar that the vet is given. Nothing is proved about the search or the Python, so their
 // calendars are checked here, and the claims say that no Plan can skip the check.
-import ./calendar { Calendar, Route, driving, exact_day_length, exact_driving }
+import ./calendar { Calendar, driving, exact_driving }
 import ./kept { KeptCalendar }
 import ./month { Day }
 import ./moves { MoveLimit, keeps_move_limit }
-import ./old_planner { is_in_driving_order, is_old_calendar, is_ordered_afresh }
+import ./old_planner { is_in_driving_order, is_old_calendar }
+import ./ordering { is_no_longer_than_kept, is_ordered }
 import ./practice { Practice }
-import ./rules { Breach, find_breach, is_safe_order, is_valid }
+import ./rules { Breach, find_breach, is_valid }
 import ./search
 
 // A calendar to start from in place of the old planner's, and how far the plan may stray from it.
@@ -33,32 +34,27 @@ pub type Plan {
 // The search's best calendar, and a rule that it breaks.
 pub data NoValidCalendar { days: Calendar, breach: Breach }
 
-// A day of the chosen calendar that isn't in the old planner's order.
+// A day of the chosen calendar that's neither in the old planner's order nor in a better kept one.
 pub data ReorderedDay { day: Day }
 
 // The search moved too many settled sites, or made one overdue.
 pub data ForbiddenMove {}
 
-// **A day with its kept row's sites never takes longer than the row does,** unless the row's order
-// breaks a rule.
-spec fn is_no_longer_than_kept(practice: Practice, days: [Route], rows: [Route]) -> Bool {
-  days.size == rows.size and every day, row in rows {
-    if is_permutation(days[day], row) and is_safe_order(practice, row) {
-      exact_day_length(practice, days[day]) <= exact_day_length(practice, row)
-    }
-  }
-}
-
 pub fn Plan.new(practice: Practice, effort: Int, keep: Keep? = none) -> Plan {
   claim if succeeds { identical(result.practice, practice) and result.keep == keep }
   claim if succeeds and keep is none { is_old_calendar(practice, result.old_days) }
   claim if succeeds and keep is some(given) {
-    is_ordered_afresh(practice, result.old_days, given.calendar.days)
+    every day, route in result.old_days { is_permutation(route, given.calendar.days[day]) }
   }
 
-  // **The daily ordering is kept.**
-  claim if succeeds {
+  // **The daily ordering is kept,** except where a kept row is better.
+  claim if succeeds and keep is none {
     every route in result.days { is_in_driving_order(practice, route) }
+  }
+
+  claim if succeeds and keep is some(given) {
+    is_ordered(practice, result.old_days, given.calendar.days)
+      and is_ordered(practice, result.days, given.calendar.days)
   }
 
   claim if succeeds and keep is some(given) {
@@ -66,14 +62,19 @@ pub fn Plan.new(practice: Practice, effort: Int, keep: Keep? = none) -> Plan {
       and is_no_longer_than_kept(practice, result.days, given.calendar.days)
   }
 
-  old_days = match keep {
-    some(given) => old_planner.order_days(practice, given.calendar.days)
-    none => old_planner.old_calendar(practice)
+  rows = keep?.calendar.days else calendar.empty()
+  old_days = if keep is none {
+    old_planner.old_calendar(practice)
+  } else {
+    ordering.order_rows(practice, rows)
   }
 
   proposal = search.improve(practice, old_days, effort, keep?.move_limit)
   plan = Plan.choose(practice, old_days, proposal, keep)
-  if old_planner.find_reordered_day(practice, plan.days) is some(day) { fail ReorderedDay { day } }
+  if ordering.find_reordered_day(practice, plan.days, rows) is some(day) {
+    fail ReorderedDay { day }
+  }
+
   plan
 }
 

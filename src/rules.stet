@@ -169,7 +169,8 @@ pub fn find_breach(practice: Practice, days: Calendar) -> Breach? {
   }
 
   for day in 0..month_days {
-    if day_breach(practice, days[day], day) is some(breach) { return breach }
+    if order_breach(practice, days[day], day) is some(breach) { return breach }
+    if not days[day].is_empty() and not practice.works_on(day) { return :day_off(day) }
   }
 
   longest = longest_day(practice, days)
@@ -183,12 +184,9 @@ pub fn find_breach(practice: Practice, days: Calendar) -> Breach? {
   none
 }
 
-// Checks all of a day but its length.
-fn day_breach(practice: Practice, route: [Place], day: Day) -> Breach? {
-  claim (result is none)
-    == (has_first_stop_first(practice, route)
-      and has_quarantined_last(practice, route)
-      and (route.is_empty() or practice.works_on(day)))
+// Returns a rule that the order of a day's stops breaks.
+pub fn order_breach(practice: Practice, route: [Place], day: Day) -> Breach? {
+  claim (result is none) == is_safe_order(practice, route)
   claim result is not some(:long_day(_))
   claim (result is some(:several_first_stops(_))) == has_several_first_stops(practice, route)
   claim if result is some(:several_first_stops(named)) { named == day }
@@ -204,7 +202,6 @@ fn day_breach(practice: Practice, route: [Place], day: Day) -> Breach? {
     is_contaminated = site.quarantined
   }
 
-  if not route.is_empty() and not practice.works_on(day) { return :day_off(day) }
   none
 }
 

@@ -7,6 +7,7 @@ import ./draft { Cost, Draft, clashes }
 import ./month { Frequency, month_days }
 import ./moves { MoveLimit }
 import ./old_planner
+import ./ordering
 import ./patterns { Pattern }
 import ./practice { Place, Practice }
 
@@ -35,6 +36,7 @@ const kept_stages: List<Stage> = [
 type Search {
   practice: read Practice,
   move_limit: MoveLimit?,             // none unless the old calendar is kept
+  kept_rows: Calendar,                // the old calendar if it's kept, or else empty
   settled_days: Map<Place, Pattern>,  // each settled site's days in the kept calendar
   choices: List<List<Pattern>>,       // for each site
   // for each site that may move, the nearest ones that may, starting with itself
@@ -83,7 +85,8 @@ fn Search.new(practice: Practice, old_draft: Draft, move_limit: MoveLimit?) -> S
 
   movable = all_sites(practice).filter(place => move_limit != 0 or not settled_days.has(place))
   neighborhoods = movable.map(place => neighborhood(practice, movable, place))
-  Search { practice, move_limit, settled_days, choices, neighborhoods }
+  kept_rows = if move_limit is none { calendar.empty() } else { old_draft.days }
+  Search { practice, move_limit, kept_rows, settled_days, choices, neighborhoods }
 }
 
 fn all_sites(practice: Practice) -> List<Place> { List.filled_by(practice.sites.size, at => at) }
@@ -261,7 +264,9 @@ fn Search.move_sites(edit self, edit draft: Draft, take places: List<Place>) {
 
 fn Search.order_changed_days(edit self, edit draft: Draft, before: Draft) {
   for day in 0..month_days {
-    if draft.days[day] != before.days[day] { draft.set_route(day, @ordered(draft.days[day])) }
+    if draft.days[day] == before.days[day] { continue }
+    planned = @ordered(draft.days[day])
+    draft.set_route(day, ordering.choose(@practice, @kept_rows, day, planned))
   }
 }
 

@@ -1,4 +1,4 @@
-import ./helpers { Pond, calendar_of, first_stop, practice_of, site, sites_of }
+import ./helpers { Pond, calendar_of, first_stop, order_by_hand, practice_of, site, sites_of }
 import ./month { Day }
 import ./practice { Site }
 import ./rules
@@ -106,9 +106,11 @@ test "in a kept calendar, only the sites that aren't settled get new days" {
   expect days[0].has(0) and days[1].has(1) and calendar.driving(practice, days) == 300
 }
 
-// Returns a calendar's driving, with each day in the old planner's order, if it's valid.
-fn valid_driving(practice: Practice, days_by_site: [List<Day>]) -> Int? {
-  days: Calendar = calendar_of(days_by_site).map(stops => old_planner.order_day(practice, stops))
+// Returns a calendar's driving, if it's valid once each day is in order. The kept calendar's rows
+// have their sites in the practice's order.
+fn valid_driving(practice: Practice, days_by_site: [List<Day>], kept: [List<Day>] = []) -> Int? {
+  (stops, rows) = (calendar_of(days_by_site), calendar_of(kept))
+  days: Calendar = List.filled_by(month_days, day => order_by_hand(practice, stops[day], rows[day]))
   if rules.find_breach(practice, days) is none { calendar.driving(practice, days) } else { none }
 }
 
@@ -122,8 +124,8 @@ fn best_within(
 ) -> (Int, Int)? {
   move_count = count_moves(kept, chosen)
   if move_count > limit { return none }
-  next =
-    practice.sites.get(chosen.size) else return (try valid_driving(practice, chosen), move_count)
+  next = practice.sites.get(chosen.size)
+    else return (try valid_driving(practice, chosen, kept), move_count)
 
   on_time = patterns.acceptable(practice, next.visits).filter(pattern => {
     kept[chosen.size].last().map(last => 28 - last + pattern[0] <= next.visits.longest_gap)
@@ -152,7 +154,7 @@ fn improve_kept(
   limit: MoveLimit,
   effort: Int,
 ) -> List<List<Day>> {
-  days = improve(practice, old_planner.order_days(practice, calendar_of(kept)), effort, limit)
+  days = improve(practice, ordering.order_rows(practice, calendar_of(kept)), effort, limit)
   patterns_in(practice, days)
 }
 
@@ -168,7 +170,7 @@ test "on small practices, it finds the least driving within the limit, and then 
   if rng.chance(0.5) { kept[rng.below(kept.size)].clear() }
   limit = each(0, 1, 2, 4)
   chosen = improve_kept(practice, kept, limit, 10 * small_effort)
-  expect valid_driving(practice, chosen).map(driving => (driving, count_moves(kept, chosen)))
+  expect valid_driving(practice, chosen, kept).map(driving => (driving, count_moves(kept, chosen)))
     == best_within(practice, kept, limit, [])
 }
 
@@ -178,12 +180,12 @@ test "no settled site moves if it could go back alone" (ponds: FewPonds, seed: u
   practice = practice_of(sites_of(ponds), day_minutes: 900)
   kept = any_patterns(practice, edit rng)
   chosen = improve_kept(practice, kept, limit, effort: 3000)
-  driving = valid_driving(practice, chosen) else return
+  driving = valid_driving(practice, chosen, kept) else return
   for place, old_pattern in kept {
     if chosen[place] == old_pattern { continue }
     var put_back = copy chosen
     put_back[place] = old_pattern
-    if valid_driving(practice, put_back) is some(other) { expect other > driving }
+    if valid_driving(practice, put_back, kept) is some(other) { expect other > driving }
   }
 }
 
@@ -201,8 +203,9 @@ test "a new site gets the day that's best in the old planner's order" {
   sites = List.filled_by(25, _ => site(:monthly, rng.between(-60, 60), rng.between(-60, 60)))
   practice = practice_of(sites, day_minutes: 1440, workdays: [:mon])
   kept: List<List<Day>> = List.filled_by(25, at => if at < 24 { [Day(at % 4 * 7)] } else { [] })
-  least = [0, 7, 14, 21].filter_map(day => valid_driving(practice, kept[..24] + [[Day(day)]])).min()
-  expect valid_driving(practice, improve_kept(practice, kept, 0, 3 * small_effort)) == least
+  least =
+    [0, 7, 14, 21].filter_map(day => valid_driving(practice, kept[..24] + [[Day(day)]], kept)).min()
+  expect valid_driving(practice, improve_kept(practice, kept, 0, 3 * small_effort), kept) == least
 }
 
 // Site 0 is a first stop, and any other may be.
@@ -235,8 +238,35 @@ test "with first stops, it finds the least driving within the limit, and then th
   if rng.chance(0.5) { kept[rng.below(kept.size)].clear() }
   limit = each(0, 1, 2, 5)
   chosen = improve_kept(practice, kept, limit, 10 * small_effort)
-  expect valid_driving(practice, chosen).map(driving => (driving, count_moves(kept, chosen)))
+  expect valid_driving(practice, chosen, kept).map(driving => (driving, count_moves(kept, chosen)))
     == best_within(practice, kept, limit, [])
+}
+
+// The first stop and its neighbors are listed before the sites across home from them. So a row that
+// has them all is often shorter than the old planner's order, which can go back and forth.
+test "the choice of days goes by a kept row's order, on a day that has just that row's sites" {
+  var rng = random.new(each(0..30))
+  var sites = List.filled_by(6, at => {
+    site(:monthly, (if at < 3 { 50 } else { -45 }) + rng.between(-15, 15), rng.between(-15, 15))
+  })
+
+  sites[0] = first_stop(sites[0])
+  practice = practice_of(sites, day_minutes: 450, workdays: [:mon])
+  kept: List<List<Day>> =
+    sites.map(_ => if rng.chance(0.7) { [14] } else { [Day(7 * rng.below(4))] })
+  limit = each(0, 1, 3)
+  chosen = improve_kept(practice, kept, limit, 10 * small_effort)
+  expect valid_driving(practice, chosen, kept).map(driving => (driving, count_moves(kept, chosen)))
+    == best_within(practice, kept, limit, [])
+}
+
+test "a site goes back to a kept day that only fits in its row's order" {
+  far = site(:monthly, 50, 40)
+  practice = practice_of([first_stop(far), site(:monthly, -50), far], day_minutes: 330)
+  var rows = calendar.empty()
+  rows[7] = [0, 2, 1]
+  var search = Search(practice, Draft(rows), 1)
+  expect search.without_needless_moves(Draft(calendar_of([[7], [0], [7]]))).days == rows
 }
 
 test "a month can have a first stop on every working day" {
@@ -282,8 +312,9 @@ test "a kept month makes room for many new first stops" {
   ]
   sites = kept.map(((pond, _)) => Site { ..pond, minutes: 35 })
   practice = practice_of(sites, workdays: [:mon, :tue, :thu, :fri])
-  chosen = improve_kept(practice, kept.map(((_, days)) => days), limit: 4, effort: usual_effort)
-  expect valid_driving(practice, chosen) is not none
+  old_days = kept.map(((_, days)) => days)
+  chosen = improve_kept(practice, old_days, limit: 4, effort: usual_effort)
+  expect valid_driving(practice, chosen, old_days) is not none
 }
 
 // This effort allows about as few rounds as a practice of 1,000 sites gets.

@@ -66,6 +66,20 @@ def in_old_order(stops):
     return sorted(route, key=lambda site: not site.get("first_stop"))
 
 
+def in_kept_order(stops, row_names):
+    sites = {site["name"]: site for site in SITES}
+    row = [sites[name] for name in row_names if name in sites]
+    quarantined = [site["quarantined"] for site in row]
+    planned = in_old_order(stops)
+    is_better = (
+        sorted(row, key=SITES.index) == sorted(stops, key=SITES.index)
+        and route_driving(row) < route_driving(planned)
+        and not any(site.get("first_stop") for site in row[1:])
+        and quarantined == sorted(quarantined)
+    )
+    return row if is_better else planned
+
+
 def old_driving(workdays):
     demands = [(VISITS_AND_GAPS[site["visits"]][0], site["minutes"]) for site in SITES]
     days = route_planner.choose_days(demands, [weekday in workdays for weekday in WEEKDAYS * 4])
@@ -80,8 +94,18 @@ def run(extra_fields, *options):
     return subprocess.check_output([os.environ["PROGRAM"], *options, "practice.json"], text=True)
 
 
-def check_calendar(calendar, workdays):
+def printed_rows(printout):
+    """Returns each day's length and names, by its week and weekday."""
+    rows = re.findall(r"^Week (\d) (\w+) (.*m)  (.*)", printout, re.MULTILINE)
+    return {
+        (week, weekday): (printed_minutes(times)[1], stops.replace(" [Q]", "").split(" > "))
+        for week, weekday, times, stops in rows
+    }
+
+
+def check_calendar(calendar, workdays, kept=""):
     """Returns each site's days, and the month's driving."""
+    kept_names = {day: names for day, (_, names) in printed_rows(kept).items()}
     sites = {site["name"]: site for site in SITES}
     visit_days = {name: [] for name in sites}
     total_driving = 0
@@ -95,7 +119,7 @@ def check_calendar(calendar, workdays):
         quarantined = [site["quarantined"] for site in route]
         assert quarantined == sorted(quarantined), line
         assert quarantined == [stop.endswith("[Q]") for stop in stops.split(" > ")], line
-        assert route == in_old_order(route), line
+        assert route == in_kept_order(route, kept_names.get((week, weekday), [])), line
         assert not any(site.get("first_stop") for site in route[1:]), line
 
         driving = route_driving(route)
@@ -143,7 +167,7 @@ def check_keeping(printout, limit):
     SITES[5]["name"] = "New Pond"
 
     calendar, _, changes = run({}, "--keep", "calendar.txt", "--moves", str(limit)).split("\n\n")
-    new_days, _ = check_calendar(calendar, WEEKDAYS[:5])
+    new_days, _ = check_calendar(calendar, WEEKDAYS[:5], printout)
     expected = []
     for site in SITES:
         name = site["name"]
@@ -166,10 +190,24 @@ def check_first_stops():
 
     printout = check_plan(WEEKDAYS[:5], {})
     check_given_back(printout)
+    return printout
+
+
+def check_no_day_grows(printout):
+    """Gives a printout back with the practice shuffled, and then with sites dropped too."""
+    Path("calendar.txt").write_text(printout)
+    before = printed_rows(printout)
+    random.Random(2).shuffle(SITES)
+    for dropped in 0, 20:
+        del SITES[:dropped]
+        calendar = run({}, "--keep", "calendar.txt").split("\n\n")[0]
+        check_calendar(calendar, WEEKDAYS[:5], printout)
+        for day, (length, _) in printed_rows(calendar).items():
+            assert length <= before[day][0], day
 
 
 SITES = make_sites(200)
 printout = check_plan(WEEKDAYS[:5], {})
 check_plan(WEEKDAYS[2:], {"workdays": ["wed", "thu", "fri", "sat", "sun"]})
 check_keeping(printout, limit=20)
-check_first_stops()
+check_no_day_grows(check_first_stops())

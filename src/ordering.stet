@@ -1,0 +1,85 @@
+// The order of each day's drive. It's the old planner's, unless the day's row in a kept calendar is
+// better. Without a kept calendar, every row is empty.
+import ./calendar { Calendar, Route, exact_day_length, exact_route_driving, route_driving }
+import ./month { Day, month_days }
+import ./old_planner { is_in_driving_order }
+import ./practice { Place, Practice }
+import ./rules { is_safe_order }
+
+// **A row keeps its order if it has exactly the day's sites, drives less and breaks no rule.**
+spec fn is_better_row(practice: Practice, row: [Place], planned: [Place]) -> Bool {
+  is_permutation(row, planned)
+    and exact_route_driving(practice, row) < exact_route_driving(practice, planned)
+    and is_safe_order(practice, row)
+}
+
+// **The route is its row if that's better, and is otherwise in the old planner's order.**
+pub spec fn is_in_chosen_order(practice: Practice, route: [Place], row: [Place]) -> Bool {
+  any old_planner.order_day(_, _) returned planned {
+    is_in_driving_order(practice, planned)
+      and route == if is_better_row(practice, row, planned) { row } else { planned }
+  }
+}
+
+pub spec fn is_ordered(practice: Practice, days: [Route], rows: [Route]) -> Bool {
+  days.size == rows.size
+    and every day, route in days { is_in_chosen_order(practice, route, rows[day]) }
+}
+
+// **A day with its kept row's sites never takes longer than the row does,** unless the row's order
+// breaks a rule.
+spec fn is_no_longer_than_row(practice: Practice, route: [Place], row: [Place]) -> Bool {
+  if is_permutation(route, row) and is_safe_order(practice, row) {
+    exact_day_length(practice, route) <= exact_day_length(practice, row)
+  }
+}
+
+pub spec fn is_no_longer_than_kept(practice: Practice, days: [Route], rows: [Route]) -> Bool {
+  days.size == rows.size
+    and every day, route in days { is_no_longer_than_row(practice, route, rows[day]) }
+}
+
+// Chooses between a day's row and `planned`, which is the day's stops in the old planner's order.
+pub fn choose(practice: Practice, rows: Calendar, day: Day, take planned: Route) -> Route {
+  claim result == if is_better_row(practice, rows[day], planned) { rows[day] } else { planned }
+
+  row = rows[day]
+  is_better = row.size == planned.size
+    and rules.order_breach(practice, row, day) is none
+    and route_driving(practice, row) < route_driving(practice, planned)
+    and row.sorted() == planned.sorted()
+  if is_better { row } else { planned }
+}
+
+fn order_day(practice: Practice, rows: Calendar, day: Day, stops: [Place]) -> Route {
+  claim if succeeds { is_permutation(result, stops) }
+  claim if succeeds { is_in_chosen_order(practice, result, rows[day]) }
+  claim if succeeds { is_no_longer_than_row(practice, result, rows[day]) }
+
+  choose(practice, rows, day, old_planner.order_day(practice, stops))
+}
+
+// Puts each day of a kept calendar in order.
+pub fn order_rows(practice: Practice, rows: Calendar) -> Calendar {
+  claim if succeeds { is_ordered(practice, result, rows) }
+  claim if succeeds { is_no_longer_than_kept(practice, result, rows) }
+  claim if succeeds {
+    every day, route in result { is_permutation(route, rows[day]) }
+  }
+
+  var routes = calendar.empty()
+  for day in 0..month_days { routes[day] = order_day(practice, rows, day, rows[day]) }
+  routes
+}
+
+// Asks the old planner about each day again, and returns one that should be in another order.
+pub fn find_reordered_day(practice: Practice, days: Calendar, rows: Calendar) -> Day? {
+  claim if succeeds and result is none { is_ordered(practice, days, rows) }
+  claim if succeeds and result is none { is_no_longer_than_kept(practice, days, rows) }
+
+  for day in 0..month_days {
+    if order_day(practice, rows, day, days[day]) != days[day] { return day }
+  }
+
+  none
+}
