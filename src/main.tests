@@ -713,3 +713,36 @@ test "a kept day that gains a site is ordered afresh, and is compared with its r
 
     """
 }
+
+test "a bare CR ends a line of the kept calendar" {
+  typed = "Week 1 Mon Alder\rWeek 2 Tue Birch > Tanks >5 m\rWeek 4 Tue Cedar\r"
+  expect run_keeping(three_neighbors("monthly"), typed) == 0
+  expect Stdout.out == """
+    Day         Driving  Length  Visits in order ([Q] is quarantined)
+    Week 1 Mon   3h 44m  4h 14m  Alder
+    Week 2 Tue   4h 06m  4h 36m  Birch
+    Week 4 Tue   4h 02m  4h 32m  Cedar
+
+    Old driving  11h 52m  on 3 days
+    New driving  11h 52m  on 3 days
+    Saved         0h 00m
+    No better calendar was found, so this is the old one.
+
+    Dropped Tanks >5 m
+
+    """
+}
+
+test "sites that are joined by a > without its spaces are refused" {
+  typed = "My round\r\nWeek 3 Tue Birch>Alder >cedar\r\n"
+  expect run_keeping(three_neighbors("monthly"), typed) == 2 and Stdout.out == ""
+  expect Log.lines
+    == ["fish-vet: calendar.txt: line 2: a > between two sites needs a space on each side"]
+}
+
+test "the second line of a wrapped row is refused" {
+  typed = "Week 1 Mon Alder\nWeek 3 Tue Birch\n  > Cedar\n"
+  expect run_keeping(three_neighbors("monthly"), typed) == 2 and Stdout.out == ""
+  expect Log.lines
+    == ["fish-vet: calendar.txt: line 3: a line can't begin with >, so put each day on one line"]
+}
