@@ -74,3 +74,68 @@ test "a bad row is refused, with its line" {
 test "a file with no rows is refused" {
   expect read(each("", "\n", "Day  Driving  Length\n\nNot Week 1 Mon Pond 0")) fails NoRows {}
 }
+
+table LineEnd | text: Str {
+  lf          | "\n"
+  cr          | "\r"
+  crlf        | "\r\n"
+}
+
+// What's typed on one side of a >.
+type Gap = nothing | spaces(Bool) | wrap(LineEnd)
+
+fn Gap.text(self) -> Text {
+  match self {
+    :nothing => ""
+    :spaces(is_wide) => if is_wide { " \t\u{a0}" } else { " " }
+    :wrap(end) => "{end.text}  "
+  }
+}
+
+// A row has the gaps around each of its arrows, whether its names have marks, and how it ends.
+type Arrows = List<(Gap, Gap)> where it.size <= 2
+type TypedRows = List<(Arrows, Bool, LineEnd)> where 1 <= it.size <= 4
+
+// Either every visit is read on its day, or the file is refused at the first line with a slip.
+fn expect_no_lost_visit(rows: TypedRows) {
+  var text = "", days = calendar.empty(), line_number = 1, slips = List<Int>()
+  for week, (arrows, has_marks, end) in rows {
+    mark = if has_marks { " [Q]" } else { "" }
+    text.add("Week {week + 1} Mon Pond 0")
+    for at, (before, after) in arrows {
+      if before is :wrap(_) { line_number += 1 }
+
+      // A mark parts two words, as a space does.
+      is_apart = before is :spaces(_) or (before is :nothing and has_marks)
+      if not is_apart or after is not :spaces(_) { slips.push(line_number) }
+      if after is :wrap(_) { line_number += 1 }
+      text.add("{mark}{before.text()}>{after.text()}Pond {at + 1}")
+    }
+
+    text.add(end.text)
+    line_number += 1
+    days[7 * week] = List.filled_by(arrows.size + 1, at => Place(at))
+  }
+
+  kept = read(text) catch BadRow(row) {
+    expect row.line_number == slips.first()
+    return
+  }
+
+  expect kept == KeptCalendar { days, dropped: [] }
+}
+
+test "however its lines end and its arrows are spaced, no visit is lost" (rows: TypedRows) {
+  expect_no_lost_visit(rows)
+}
+
+// Drawn files nearly always have a slip near the top, which hides the rest.
+test "no visit is lost to any one slip, below lines with any ends" {
+  gaps: List<Gap> = [:nothing, :spaces(false), :spaces(true), :wrap(:lf), :wrap(:cr), :wrap(:crlf)]
+  arrow = (gaps[each(0..6)], gaps[each(0..6)])
+  expect_no_lost_visit([
+    ([], false, each(LineEnd.all)),
+    ([arrow], each(false, true), each(LineEnd.all)),
+    ([], false, :lf),
+  ])
+}
