@@ -50,6 +50,10 @@
 - A file is refused if it has an unknown field, a name with nothing visible in it, or two sites
   whose names differ only in case, in spacing, or in characters that can't be seen.
 - In a kept calendar, a line such as "Weekly round" begins with "Week", so it's a malformed row.
+- A site named `Birch>Alder` that leaves the practice, while Birch and Alder stay, can't be told from
+  a slip. Its row is refused until the name is taken out of it.
+- A name with nothing on one side of a `>`, such as `Birch>`, is just dropped, even at a line's end.
+- If a kept calendar has several mistakes, the message names the earliest line with one.
 - A row's weekday has three letters, as it's printed. Two times after it are always read as the times,
   and one alone is read as the start of a name.
 - A kept calendar that isn't UTF-8 is unreadable.

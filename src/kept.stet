@@ -14,6 +14,8 @@ pub table RowMistake | message: Str {
   bad_week           | "expected Week and a number from 1 to 4"
   bad_weekday        | "expected Mon, Tue, Wed, Thu, Fri, Sat or Sun after the week"
   missing_name       | "a site's name is missing"
+  joined_names       | "a > between two sites needs a space on each side"
+  wrapped_row        | "a line can't begin with >, so put each day on one line"
   repeated_day       | "this day already has a row"
   repeated_name      | "a name is in this row twice"
 }
@@ -28,7 +30,7 @@ pub fn KeptCalendar.parse(practice: Practice, text: Str) -> KeptCalendar {
   for place, site in practice.sites { places[as_read(site.name)] = place }
 
   var days = calendar.empty(), dropped = Map<Text, Text>()
-  for row in parse_rows(text) {
+  for row in parse_rows(text, places) {
     for name in row.names {
       key = as_read(name)
       if places.get(key) is some(place) {
@@ -42,13 +44,16 @@ pub fn KeptCalendar.parse(practice: Practice, text: Str) -> KeptCalendar {
   KeptCalendar { days, dropped: dropped.values() }
 }
 
-fn parse_rows(text: Str) -> List<Row> {
+fn parse_rows(text: Str, places: Map<Text, Place>) -> List<Row> {
   var rows = List<Row>()
-  for index, line in text.lines() {
-    if not as_read(line).starts_with("week") { continue }
-
+  lf_text = text.replace("\r\n", "\n").replace("\r", "\n")
+  for index, line in lf_text.lines() {
     line_number = index + 1
-    row = parse_row(line) catch mistake { fail BadRow { line_number, mistake } }
+    seen = as_read(line)
+    if seen.starts_with(">") { fail BadRow { line_number, mistake: :wrapped_row } }
+    if not seen.starts_with("week") { continue }
+
+    row = parse_row(line, places) catch mistake { fail BadRow { line_number, mistake } }
     if rows.any(earlier => earlier.day == row.day) {
       fail BadRow { line_number, mistake: :repeated_day }
     }
@@ -61,7 +66,7 @@ fn parse_rows(text: Str) -> List<Row> {
 }
 
 // No site's name has [Q] in it or > as a word, so those are always the calendar's own marks.
-fn parse_row(line: Str) -> Row {
+fn parse_row(line: Str, places: Map<Text, Place>) -> Row {
   unmarked = line.replace("[Q]", " ").replace("[q]", " ")
   words = unicode.words(unmarked)
   day = parse_day(words.first_items(3).map(word => as_read(word)))
@@ -70,8 +75,14 @@ fn parse_row(line: Str) -> Row {
 
   keys = names.map(name => as_read(name))
   if keys.is_empty() or keys.any(key => key.is_empty()) { fail RowMistake.missing_name }
+  if names.any(name => is_joined(name, places)) { fail RowMistake.joined_names }
   if Set.of(keys).size < keys.size { fail RowMistake.repeated_name }
   Row { day, names }
+}
+
+// Whether a name isn't a site's own, but is several of them, as in "Birch>Alder".
+fn is_joined(name: Str, places: Map<Text, Place>) -> Bool {
+  not places.has(as_read(name)) and name.split('>').all(piece => places.has(as_read(piece)))
 }
 
 fn parse_day(words: [Text]) -> Day {

@@ -1,4 +1,5 @@
 import ./helpers { calendar_of, practice_of, site }
+import ./practice { Description, Site }
 
 fn read(text: Str) -> KeptCalendar {
   KeptCalendar.parse(practice_of(List.filled(3, site(:monthly, 10))), text)
@@ -42,6 +43,26 @@ test "other names are dropped once each, as they first appear in the file" {
   expect kept.dropped == ["Weir", "OLD Mill", "Tanks >5 m"]
 }
 
+test "a name with > in it is just dropped, unless every piece is a site" {
+  name = each("Pond 0>Weir", "Weir>Pond 0", "Pond 0>", ">Pond 0", "Pond 0>>Pond 1")
+  expect read("Week 1 Mon {name}") == KeptCalendar { days: calendar.empty(), dropped: [name] }
+}
+
+test "a row that's wrapped just after a > with no space before it shows as a dropped name" {
+  expect read("Week 1 Mon Pond 0 > Pond 1>\n  Pond 2")
+    == KeptCalendar { days: calendar_of([[0]]), dropped: ["Pond 1>"] }
+}
+
+test "a site's own name may be two others with > between them" {
+  sites = ["A", "B", "A>B"].map(name => Site { ..site(:monthly, 10), name })
+  practice = Practice(Description { home: sites[0].at, speed_kmh: 60, day_minutes: 480, sites })
+  expect KeptCalendar.parse(practice, "Week 1 Mon a>b").days[0] == [2]
+}
+
+test "CR, LF and CRLF each end one line, even next to each other" {
+  expect read("\r\r\n\n\rWeek") fails BadRow { line_number: 5, mistake: :bad_week }
+}
+
 test "a name may begin like the times" {
   expect read("Week 1 Mon 1h 30m Pond").dropped == ["1h 30m Pond"]
   expect read("Week 1 Mon 0h 20m 0h 50m 1h 00m 2h 00m").dropped == ["1h 00m 2h 00m"]
@@ -63,6 +84,12 @@ test "a bad row is refused, with its line" {
     ("Week 2 Mon Pond 0 >", :missing_name),
     ("Week 2 Mon Pond 0 > > Pond 1", :missing_name),
     ("Week 2 Mon Pond 0 > \u{200e}", :missing_name),
+    ("Week 2 Mon Pond 0>Pond 1", :joined_names),
+    ("Week 2 Mon Weir > POND  0 [Q]>pond 1> Pond 2", :joined_names),
+    ("Week 2 Mon Pond 0>Pond 0", :joined_names),
+    (">", :wrapped_row),
+    (" \t\u{a0}\u{200e}> Pond 0", :wrapped_row),
+    (">5 m", :wrapped_row),
     ("week 1 MON Pond 1", :repeated_day),
     ("Week 2 Mon Pond 0 > Pond 1 > pond  0 [Q]", :repeated_name),
     ("Week 2 Mon Weir > WEIR", :repeated_name),
@@ -96,9 +123,11 @@ fn Gap.text(self) -> Text {
 type Arrows = List<(Gap, Gap)> where it.size <= 2
 type TypedRows = List<(Arrows, Bool, LineEnd)> where 1 <= it.size <= 4
 
-// Either every visit is read on its day, or the file is refused at the first line with a slip.
+// Either every visit is read on its day, or the file is refused at the first line with a slip. But
+// a name that ends its line with >, as in "Pond 0>", isn't all sites, so it's listed as dropped.
 fn expect_no_lost_visit(rows: TypedRows) {
   var text = "", days = calendar.empty(), line_number = 1, slips = List<Int>()
+  var has_open_name = false
   for week, (arrows, has_marks, end) in rows {
     mark = if has_marks { " [Q]" } else { "" }
     text.add("Week {week + 1} Mon Pond 0")
@@ -108,7 +137,11 @@ fn expect_no_lost_visit(rows: TypedRows) {
       // A mark parts two words, as a space does.
       is_apart = before is :spaces(_) or (before is :nothing and has_marks)
       if not is_apart or after is not :spaces(_) { slips.push(line_number) }
-      if after is :wrap(_) { line_number += 1 }
+      if after is :wrap(_) {
+        line_number += 1
+        if before is :nothing and not has_marks { has_open_name = true }
+      }
+
       text.add("{mark}{before.text()}>{after.text()}Pond {at + 1}")
     }
 
@@ -118,11 +151,16 @@ fn expect_no_lost_visit(rows: TypedRows) {
   }
 
   kept = read(text) catch BadRow(row) {
-    expect row.line_number == slips.first()
+    expect slips.has(row.line_number)
+    if not has_open_name { expect row.line_number == slips[0] }
     return
   }
 
-  expect kept == KeptCalendar { days, dropped: [] }
+  if has_open_name {
+    expect kept.dropped.any(name => name.ends_with(">"))
+  } else {
+    expect kept == KeptCalendar { days, dropped: [] }
+  }
 }
 
 test "however its lines end and its arrows are spaced, no visit is lost" (rows: TypedRows) {
