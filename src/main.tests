@@ -746,3 +746,15 @@ test "the second line of a wrapped row is refused" {
   expect Log.lines
     == ["fish-vet: calendar.txt: line 3: a line can't begin with >, so put each day on one line"]
 }
+
+const wont_help =
+  "more won't help. No settled site may be made overdue, so try taking one out of the kept calendar"
+
+test "more moves won't help if any other day would make a site overdue" {
+  practice =
+    farms([farm("Alder", 0.0, 1.0, first_stop: true), farm("Birch", 0.1, 1.1, first_stop: true)])
+  limit = each(2, 1000)
+  expect run_keeping(practice, "Week 1 Mon Alder > Birch\n", limit) == 1 and Stdout.out == ""
+  [line] = Log.lines else panic("expected one message")
+  expect line.ends_with("more than one first stop. That's with --moves {limit}, and {wont_help}")
+}
