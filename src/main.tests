@@ -758,3 +758,36 @@ test "more moves won't help if any other day would make a site overdue" {
   [line] = Log.lines else panic("expected one message")
   expect line.ends_with("more than one first stop. That's with --moves {limit}, and {wont_help}")
 }
+
+// What a kept calendar may have for a monthly site. Only the first leaves it settled.
+type KeptAs = one_visit | no_visit | day_off | two_visits
+
+fn rows_for(name: Str, week: Int, kept_as: KeptAs) -> Text {
+  match kept_as {
+    :one_visit => "Week {week} Mon {name}\n"
+    :no_visit => ""
+    :day_off => "Week {week} Sun {name}\n"
+    :two_visits => "Week {week} Mon {name}\nWeek {week} Tue {name}\n"
+  }
+}
+
+test "more moves are suggested just when the limit holds back a settled site" {
+  // Far can't be seen within a day, so there's never a calendar.
+  practice = farms([farm("Far", 0.0, 9.0), farm("Alder", 0.0, 0.1)])
+  (far, alder) = (each(KeptAs.all), each(KeptAs.all))
+  typed = rows_for("Far", 1, far) + rows_for("Alder", 2, alder) + "Week 3 Mon Weir\n"
+  limit = each(0, 1, 2)
+  expect run_keeping(practice, typed, limit) == 1
+
+  settled = [far, alder].count(kept_as => kept_as is :one_visit)
+  advice = if limit < settled {
+    "more may help"
+  } else if settled > 0 {
+    wont_help
+  } else {
+    "more won't help"
+  }
+
+  [line] = Log.lines else panic("expected one message")
+  expect line.ends_with(". That's with --moves {limit}, and {advice}")
+}
