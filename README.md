@@ -53,6 +53,9 @@ Dropped Old Mill
   settled sites (0 to 1000, default 0) get different days. Within that, the search seeks the least
   driving, and then the fewest moves. If a day has become too long, it may need more moves.
 - Any other site, including a new one, may get any acceptable days, and doesn't count.
+- If no calendar is found, the message says whether more moves may help. They won't at 1000, or once
+  every settled site may move. Then try taking a site out of the kept calendar, so that it may get any
+  days. It's listed as new, with no warning if it's late, so check its first wait yourself.
 - A day that has exactly the sites of its own kept row, less any dropped names, keeps the row's order
   if that drives less than the old planner's, has no first stop after another site, and has no clean
   site after a quarantined one. Today's practice decides all three. Any other day, or a tie, gets the

@@ -123,11 +123,20 @@ fn search_failure(practice: Practice, best: NoValidCalendar, keep: Keep?) -> Fai
     else => return check_failure(reason)
   }
 
-  advice = keep.map(given => ". That's with --moves {given.move_limit}, and more may help") else ""
+  advice = keep.map(given => ". {advice_on_moves(practice, given)}") else ""
   Failure {
     exit_code: no_calendar,
     message: "found no calendar that {goal}. In the best one, {reason}{advice}",
   }
+}
+
+fn advice_on_moves(practice: Practice, keep: Keep) -> Text {
+  limit = keep.move_limit
+  settled = moves.settled_count(practice, keep.calendar.days)
+  more = "That's with --moves {limit}, and more"
+  if limit < min(settled, moves.highest_limit) { return "{more} may help" }
+  if settled == 0 { return "{more} won't help" }
+  "{more} won't help. No settled site may be made overdue, so try taking one out of the kept calendar"
 }
 
 fn has_quarantined_first_stop(practice: Practice, route: Route) -> Bool {

@@ -1,5 +1,6 @@
 // These tests run the real main, with a fake disk.
 import system { FakeDisk, FakeEnv, FakeLog, FakeStdout }
+import ./helpers { calendar_of, practice_of, site }
 import ./old_planner { OldPlanner }
 
 with Env = FakeEnv.new(),
@@ -790,4 +791,11 @@ test "more moves are suggested just when the limit holds back a settled site" {
 
   [line] = Log.lines else panic("expected one message")
   expect line.ends_with(". That's with --moves {limit}, and {advice}")
+}
+
+test "more moves won't help at the highest limit, even if more sites than that are settled" {
+  practice = practice_of(List.filled(1001, site(:monthly, 10)))
+  calendar = KeptCalendar { days: calendar_of(List.filled(1001, [0])), dropped: [] }
+  expect advice_on_moves(practice, Keep { calendar, move_limit: 999 }).ends_with("more may help")
+  expect advice_on_moves(practice, Keep { calendar, move_limit: 1000 }).ends_with(wont_help)
 }

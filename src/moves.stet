@@ -4,8 +4,10 @@ import ./month { Day, month_days }
 import ./practice { Place, Practice }
 import ./rules { has_acceptable_gaps, has_required_visits, is_visited }
 
+pub const highest_limit = 1000
+
 // How many settled sites may get different days.
-pub type MoveLimit = Int where 0 <= it <= 1000
+pub type MoveLimit = Int where 0 <= it <= highest_limit
 
 // A site is settled if its old days still suit it, even if one of them is now too long.
 pub spec fn is_settled(practice: Practice, old_days: [Route], place: Place) -> Bool {
@@ -96,6 +98,18 @@ pub fn is_within_limit(practice: Practice, old_days: Calendar, days: Calendar, l
   }
 
   moves <= limit
+}
+
+pub fn settled_count(practice: Practice, old_days: Calendar) -> Int {
+  claim result
+    == range_list(0, practice.sites.size).count(place => is_settled(practice, old_days, place))
+
+  var count = 0
+  for place in 0..practice.sites.size {
+    if suits_site(practice, old_days, place) { count += 1 }
+  }
+
+  count
 }
 
 fn suits_site(practice: Practice, days: Calendar, place: Place) -> Bool {
