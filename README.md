@@ -64,10 +64,11 @@ Dropped Old Mill
 - The new calendar starts when the old one's four weeks end. A *wait* runs from a site's last old
   visit to its first new one, and is overdue if it's longer than the site's longest gap. A settled
   site is never made overdue, but another may be, since it gets the days with the least driving.
-- If the list says that a site is overdue, you can type better days for it into the kept calendar, in
-  place of its old ones, and run it again. If they're acceptable, the site is then settled on them.
-  The list compares with what you typed, so it won't remind you to phone that farm. With `--moves`,
-  the site may be moved again, and be overdue with no warning, so check its first visit yourself.
+- If the list says that a site is overdue, type better days for it into the new printout, in place of
+  the ones that it got, and give that back with no moves. If they're acceptable, the site stays on
+  them. Check its first wait yourself, from its last real visit. The file can't tell typed visits from
+  real ones, so the list won't warn you, or remind you to phone that farm. With `--moves`, the site
+  may be moved again, and be overdue with no warning.
 
 You can also type the calendar by hand, with a row for each day, as in `Week 2 Tue Alder > Birch`.
 Lines that don't begin with "Week" are ignored. So are case, extra spaces, the printed times and any

@@ -799,3 +799,19 @@ test "more moves won't help at the highest limit, even if more sites than that a
   expect advice_on_moves(practice, Keep { calendar, move_limit: 999 }).ends_with("more may help")
   expect advice_on_moves(practice, Keep { calendar, move_limit: 1000 }).ends_with(wont_help)
 }
+
+// This follows README.md's advice for an overdue site.
+test "better days that are typed into the new printout stay, with no moves" {
+  practice = three_neighbors("weekly").replace(`"mon", "tue"`, `"mon", "tue", "wed"`)
+  var typed = "Week 2 Mon Alder\nWeek 4 Mon Alder\n"
+  for week in 1..=4 { typed.add("Week {week} Wed Birch > Cedar\n") }
+  expect run_keeping(practice, typed, moves: 1) == 0
+  expect Stdout.out.ends_with("Week 4 Wed (9-day wait, overdue)\n")
+
+  var edited = Stdout.out.utf8_lossy().replace("Alder > ", "")
+  for week in 1..=4 { edited.add("Week {week} Tue Alder\n") }
+  Stdout.out.clear()
+  expect run_keeping(practice, edited) == 0
+  expect Stdout.out.utf8_lossy().count("Tue   3h 44m  4h 14m  Alder\n") == 4
+  expect Stdout.out.ends_with("\nNo site's days change.\n")
+}
