@@ -1,9 +1,7 @@
 # Notes
 
 ## Open questions for the owner
-- **Should a quarantined site that asks to be the first stop still be first?** The ticket doesn't say.
-  Rules 3 and 11 both hold, so no clean site is seen on its days. That can add much driving, or leave
-  no calendar, and then the exit code is 1.
+None.
 
 ## Rules that always hold
 1. Every site gets exactly the number of visits that it needs.
@@ -22,10 +20,9 @@
 9. The list of who to phone names every site whose days changed, and no other.
 10. Any printout with visits, given back with the same practice and no moves, gives the same calendar.
 11. A site that asks to be the first stop is the first stop on every day that it's visited, so two
-    such sites never share a day.
+    such sites never share a day. That goes for a quarantined one too, so no clean site shares its days.
 12. With no moves, dropping or reordering the practice's sites never makes a day of its kept printout
     longer.
-13. Without `--keep`, nothing that's done for kept calendars changes an answer.
 
 ## Other rules
 - The same files and options always give the same calendar.

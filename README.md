@@ -51,7 +51,8 @@ Dropped Old Mill
 
 - A site is *settled* if its old days have the right count and gaps and no day off. At most `--moves`
   settled sites (0 to 1000, default 0) get different days. Within that, the search seeks the least
-  driving, and then the fewest moves. If a day has become too long, it may need more moves.
+  driving, and then the fewest moves. If a day has become too long, it may need more moves. Since
+  the search may miss the best calendar, a lower `--moves` sometimes drives less.
 - Any other site, including a new one, may get any acceptable days, and doesn't count.
 - If no calendar is found, the message says whether more moves may help. They won't at 1000, or once
   every settled site may move. Then try taking a site out of the kept calendar, so that it may get any
