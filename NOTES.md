@@ -20,7 +20,7 @@ None.
 9. The list of who to phone names every site whose days changed, and no other.
 10. Any printout with visits, given back with the same practice and no moves, gives the same calendar.
 11. A site that asks to be the first stop is the first stop on every day that it's visited, so two
-    such sites never share a day. That goes for a quarantined one too, so no clean site shares its days.
+    such sites never share a day. A quarantined one is still first, so no clean site shares its days.
 12. With no moves, dropping or reordering the practice's sites never makes a day of its kept printout
     longer.
 

@@ -72,8 +72,8 @@ Dropped Old Mill
   may be moved again, and be overdue with no warning.
 
 You can also type the calendar by hand, with a row for each day, as in `Week 2 Tue Alder > Birch`.
-Lines that don't begin with "Week" are ignored. So are case, extra spaces, the printed times and any
-`[Q]`. Names that aren't in the practice are dropped. A line may end in CR, LF or CRLF.
+Lines that don't begin with "Week" or `>` are ignored. So are case, extra spaces, the printed times
+and any `[Q]`. Names that aren't in the practice are dropped. A line may end in CR, LF or CRLF.
 
 A file is refused if it has no rows, a malformed row, two rows for a day, or a name twice in a row.
 It's also refused if a line begins with `>`, as a wrapped row's may, or if a name that isn't in the
