@@ -1,8 +1,5 @@
 # Notes
 
-## Open questions for the owner
-None.
-
 ## Rules that always hold
 1. Every site gets exactly the number of visits that it needs.
 2. No two visits to a site are too close together or too far apart, even across the month's end.
@@ -25,34 +22,31 @@ None.
     longer.
 
 ## Other rules
-- The same files and options always give the same calendar.
-- legacy/route_planner.py is written from SPEC.md's one sentence about the old planner, whose source
-  wasn't supplied.
-- An old calendar with a day that's too long isn't valid, so the new one may drive more.
-- Each drive is rounded up to a whole minute. Nothing is added for disinfecting or for breaks.
+Choosing days:
 - Only driving is minimized. Work isn't spread evenly, so some days are full and others free, and a
   site's weekday may change from visit to visit, though the search favors a steady one in a tie.
-- The old planner has to give the same stops the same order each time. If it doesn't for a day of the
-  chosen calendar, nothing is printed, and the exit code is 3.
-- The old planner takes the most often seen sites first. Its emptiest day is the one with the fewest
-  minutes of visits, in each week, fortnight or month.
-- When the old calendar isn't valid, the comparison says why, and shows any driving that was added.
-- If several days of a calendar are too long, the message names the longest.
-- An old calendar's day with several first stops is counted with all of them in front, in the old
-  planner's order. A quarantined first stop is counted in front of the clean sites, which isn't valid.
-- A day with more than one first stop, or with a clean site after a quarantined one, is named before
-  any day that's too long. The earliest such day is named.
+- Each drive is rounded up to a whole minute. Nothing is added for disinfecting or for breaks.
+- The old planner's source wasn't supplied, so legacy/route_planner.py is written from SPEC.md. It
+  takes the most often seen sites first. Its emptiest day is the one with the fewest minutes of
+  visits, in each week, fortnight or month.
+
+Calendars that aren't valid:
+- An old calendar that isn't valid is still compared, with the reason and any driving that was added.
+  Its days are counted with all their first stops in front, even several or a quarantined one.
 - When no calendar is found, the best one has the fewest pairs of visits that are on one day and
   can't be, because of a first stop, and then the least overtime.
-- A file is refused if it has an unknown field, a name with nothing visible in it, or two sites
-  whose names differ only in case, in spacing, or in characters that can't be seen.
-- In a kept calendar, a line such as "Weekly round" begins with "Week", so it's a malformed row.
-- A site named `Birch>Alder` that leaves the practice, while Birch and Alder stay, can't be told from
-  a slip. Its row is refused until the name is taken out of it.
-- A name with nothing on one side of a `>`, such as `Birch>`, is just dropped, even at a line's end.
-- If a kept calendar has several mistakes, the message names the earliest line with one.
+- Only one mistake is named. In a kept file, it's on the earliest line that has one. In a calendar,
+  the earliest day whose order breaks a rule, or that's a day off with visits, comes before a day
+  that's too long.
+
+Reading files:
+- A practice file is refused if it has an unknown field, a name with nothing visible in it, or two
+  sites whose names differ only in case, in spacing, or in characters that can't be seen.
+- A kept calendar is refused if it isn't UTF-8.
+- A line such as "Weekly round" begins with "Week", so it's a malformed row.
 - A row's weekday has three letters, as it's printed. Two times after it are always read as the times,
   and one alone is read as the start of a name.
-- A kept calendar that isn't UTF-8 is unreadable.
+- An unknown name is only taken for joined sites if there's a site on both sides of each `>`. So
+  `Birch>` is dropped, even at a line's end. `Birch>Alder` gets its row refused while Birch and Alder
+  are in the practice, even if it was once a site's own name.
 - A dropped name is printed with one space between its words.
-- No settled site moves if putting it alone back would leave the calendar valid with no more driving.
