@@ -815,3 +815,117 @@ test "better days that are typed into the new printout stay, with no moves" {
   expect Stdout.out.utf8_lossy().count("Tue   3h 44m  4h 14m  Alder\n") == 4
   expect Stdout.out.ends_with("\nNo site's days change.\n")
 }
+
+test "the same one of several equally good calendars is always chosen" {
+  entries: List<Text> = [
+    farm("Alder", 0.0, 1.0, "twice_monthly", quarantined: true),
+    farm("Birch", 0.1, 1.1, "twice_monthly"),
+    farm("Cedar", 0.25, 1.05),
+    farm("Dahl", 0.0, -0.4),
+  ]
+  expect run_on(farms(entries, `"mon", "thu"`)) == 0
+  expect Stdout.out == """
+    Day         Driving  Length  Visits in order ([Q] is quarantined)
+    Week 2 Thu   5h 55m  7h 55m  Dahl > Cedar > Birch > Alder [Q]
+    Week 4 Thu   4h 11m  5h 11m  Birch > Alder [Q]
+
+    Old driving  21h 12m  on 6 days
+    New driving  10h 06m  on 2 days
+    Saved        11h 06m  (52%)
+
+    """
+}
+
+test "a clean site leaves a quarantined first stop's day, to join a neighbor" {
+  practice = farms(sick_first_stop("monthly") + [farm("Dahl", 0.3, 0.9)], `"sat", "sun"`)
+  typed = "Week 1 Sun Dahl\nWeek 4 Sun Birch > Alder > Cedar\n"
+  expect run_keeping(practice, typed, moves: 1) == 0
+  expect Stdout.out == """
+    Day         Driving  Length  Visits in order ([Q] is quarantined)
+    Week 1 Sun   4h 21m  5h 21m  Dahl > Birch
+    Week 4 Sun   4h 22m  5h 22m  Alder [Q] > Cedar [Q]
+
+    Old driving  7h 59m  on 2 days
+    New driving  8h 43m  on 2 days
+    Added        0h 44m
+    The old calendar isn't valid: Week 4 Sun has a clean site after a quarantined one.
+
+    Moved Birch from Week 4 Sun to Week 1 Sun (7-day wait)
+
+    """
+}
+
+test "a site with a bad gap across the month's end moves without counting" {
+  entries: List<Text> = [farm("Alder", 0.0, 1.0, "weekly"), farm("Birch", 0.1, 1.1, "weekly")]
+  typed = """
+    Week 1 Mon Alder
+    Week 1 Tue Birch
+    Week 2 Tue Alder > Birch
+    Week 3 Tue Birch
+    Week 3 Wed Alder
+    Week 4 Tue Birch
+    Week 4 Thu Alder
+
+    """
+  expect run_keeping(farms(entries, `"mon", "tue", "wed", "thu"`), typed) == 0
+  expect Stdout.out == """
+    Day         Driving  Length  Visits in order ([Q] is quarantined)
+    Week 1 Tue   4h 11m  5h 11m  Alder > Birch
+    Week 2 Tue   4h 11m  5h 11m  Alder > Birch
+    Week 3 Tue   4h 11m  5h 11m  Alder > Birch
+    Week 4 Tue   4h 11m  5h 11m  Alder > Birch
+
+    Old driving  27h 41m  on 7 days
+    New driving  16h 44m  on 4 days
+    Saved        10h 57m  (39%)
+    The old calendar isn't valid: Alder has visits too close or too far apart.
+
+    Moved Alder from Week 1 Mon, Week 2 Tue, Week 3 Wed, Week 4 Thu to Week 1 Tue, Week 2 Tue, Week 3 Tue, Week 4 Tue (5-day wait)
+
+    """
+}
+
+test "a site's own name may have a > in it, and a name that ends in one is dropped" {
+  entries: List<Text> = [
+    farm("Alder", 0.0, 1.0),
+    farm("Birch", 0.1, 1.1),
+    farm("Birch>Alder", 0.25, 1.05),
+  ]
+  typed = "Week 1 Mon birch>alder\nWeek 3 Mon Alder > Birch > Alder>\n"
+  expect run_keeping(farms(entries, `"mon"`), typed) == 0
+  expect Stdout.out == """
+    Day         Driving  Length  Visits in order ([Q] is quarantined)
+    Week 1 Mon   4h 02m  4h 32m  Birch>Alder
+    Week 3 Mon   4h 11m  5h 11m  Alder > Birch
+
+    Old driving  8h 13m  on 2 days
+    New driving  8h 13m  on 2 days
+    Saved        0h 00m
+    No better calendar was found, so this is the old one.
+
+    Dropped Alder>
+
+    """
+}
+
+fn one_long_visit() -> Text {
+  farms([farm("Alder", 0.0, 1.0, minutes: 257), farm("Birch", 0.0, -0.1)], `"mon"`)
+}
+
+test "a visit that's a minute too long for any day is named" {
+  expect run_on(one_long_visit()) == 1 and Stdout.out == ""
+  [line] = Log.lines else panic("expected one message")
+  expect line.ends_with("is 0h 01m too long, with Alder")
+}
+
+test "more moves won't help if no site is settled" {
+  expect run_keeping(one_long_visit(), "Week 1 Sun Alder > Birch\n") == 1 and Stdout.out == ""
+  [line] = Log.lines else panic("expected one message")
+  expect line.ends_with("That's with --moves 0, and more won't help")
+}
+
+test "a second row for a day is reported with its line" {
+  practice = farms([farm("Alder", 0.0, 1.0), farm("Birch", 0.1, 1.1)], `"mon"`)
+  expect run_keeping(practice, "Week 1 Mon Alder\n\nweek 1 MON Birch\n") == 2 and Stdout.out == ""
+  expect Log.lines == ["fish-vet: calendar.txt: line 3: this day already has a row"]
+}
