@@ -1,6 +1,8 @@
 // Builds small practices and calendars for the tests.
 import ./calendar { Calendar, Route, route_driving }
+import ./kept { Keep, KeptCalendar }
 import ./month { Day, Frequency, Weekday }
+import ./moves { MoveLimit }
 import ./old_planner
 import ./practice { Description, Minutes, Place, Practice, Site, Workdays }
 import ./roads { Point }
@@ -42,6 +44,10 @@ pub fn calendar_of(days_by_site: [List<Day>]) -> Calendar {
   }
 
   routes
+}
+
+pub fn keeping(rows: Calendar, move_limit: MoveLimit = 0) -> Keep {
+  Keep { calendar: KeptCalendar { days: rows, dropped: [] }, move_limit }
 }
 
 // A plain model of how a day is ordered, given its row in a kept calendar.

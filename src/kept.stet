@@ -1,9 +1,16 @@
-// Reads the calendar that the farmers already have, from a saved printout or one typed by hand.
+// The calendar that the farmers already have, which is read from a saved printout or one typed by
+// hand.
 import unicode
 import ./calendar { Calendar }
 import ./month { Day, Weekday }
+import ./moves { MoveLimit }
 import ./names { as_read }
 import ./practice { Place, Practice }
+
+// A calendar to start from, in place of the old planner's. Few of its settled sites may move, and a
+// day may keep its row's order. Planning, searching and ordering all take a `Keep?`, which is none
+// without --keep.
+pub data Keep { calendar: KeptCalendar, move_limit: MoveLimit }
 
 pub data KeptCalendar {
   days: Calendar,       // each day's sites, in its row's order

@@ -5,10 +5,10 @@ import io
 import json
 import system
 import ./calendar { Route }
-import ./kept { BadRow, KeptCalendar, NoRows }
+import ./kept { BadRow, Keep, KeptCalendar, NoRows }
 import ./moves { MoveLimit }
 import ./old_planner { WrongAnswer }
-import ./plan { ForbiddenMove, Keep, NoValidCalendar, Plan, ReorderedDay }
+import ./plan { ForbiddenMove, NoValidCalendar, Plan, ReorderedDay }
 import ./practice { Practice, RepeatedName }
 import ./report
 import ./search

@@ -1,6 +1,7 @@
 // The order of each day's drive. It's the old planner's, unless the day's row in a kept calendar is
-// better. Without a kept calendar, every row is empty.
+// better.
 import ./calendar { Calendar, Route, exact_day_length, exact_route_driving, route_driving }
+import ./kept { Keep }
 import ./month { Day, month_days }
 import ./old_planner { is_in_driving_order }
 import ./practice { Place, Practice }
@@ -13,17 +14,22 @@ spec fn is_better_row(practice: Practice, row: [Place], planned: [Place]) -> Boo
     and is_safe_order(practice, row)
 }
 
+spec fn row_or_planned(practice: Practice, keep: Keep?, day: Day, planned: [Place]) -> [Place] {
+  given = keep else return planned
+  row = given.calendar.days[day]
+  if is_better_row(practice, row, planned) { row } else { planned }
+}
+
 // **The route is its row if that's better, and is otherwise in the old planner's order.**
-pub spec fn is_in_chosen_order(practice: Practice, route: [Place], row: [Place]) -> Bool {
+spec fn is_in_chosen_order(practice: Practice, keep: Keep?, day: Day, route: [Place]) -> Bool {
   any old_planner.order_day(_, _) returned planned {
-    is_in_driving_order(practice, planned)
-      and route == if is_better_row(practice, row, planned) { row } else { planned }
+    is_in_driving_order(practice, planned) and route == row_or_planned(practice, keep, day, planned)
   }
 }
 
-pub spec fn is_ordered(practice: Practice, days: [Route], rows: [Route]) -> Bool {
-  days.size == rows.size
-    and every day, route in days { is_in_chosen_order(practice, route, rows[day]) }
+pub spec fn is_ordered(practice: Practice, keep: Keep?, days: [Route]) -> Bool {
+  days.size == month_days
+    and every day in 0..month_days { is_in_chosen_order(practice, keep, day, days[day]) }
 }
 
 // **A day with its kept row's sites never takes longer than the row does,** unless the row's order
@@ -34,16 +40,18 @@ spec fn is_no_longer_than_row(practice: Practice, route: [Place], row: [Place]) 
   }
 }
 
-pub spec fn is_no_longer_than_kept(practice: Practice, days: [Route], rows: [Route]) -> Bool {
-  days.size == rows.size
-    and every day, route in days { is_no_longer_than_row(practice, route, rows[day]) }
+pub spec fn is_no_longer_than_kept(practice: Practice, keep: Keep, days: [Route]) -> Bool {
+  days.size == month_days and every day, route in days {
+    is_no_longer_than_row(practice, route, keep.calendar.days[day])
+  }
 }
 
 // Chooses between a day's row and `planned`, which is the day's stops in the old planner's order.
-pub fn choose(practice: Practice, rows: Calendar, day: Day, take planned: Route) -> Route {
-  claim result == if is_better_row(practice, rows[day], planned) { rows[day] } else { planned }
+pub fn choose(practice: Practice, keep: Keep?, day: Day, take planned: Route) -> Route {
+  claim result == row_or_planned(practice, keep, day, planned)
 
-  row = rows[day]
+  some(given) = keep else return planned
+  row = given.calendar.days[day]
   is_better = row.size == planned.size
     and rules.order_breach(practice, row, day) is none
     and route_driving(practice, row) < route_driving(practice, planned)
@@ -51,34 +59,41 @@ pub fn choose(practice: Practice, rows: Calendar, day: Day, take planned: Route)
   if is_better { row } else { planned }
 }
 
-fn order_day(practice: Practice, rows: Calendar, day: Day, stops: [Place]) -> Route {
+fn order_day(practice: Practice, keep: Keep?, day: Day, stops: [Place]) -> Route {
   claim if succeeds { is_permutation(result, stops) }
-  claim if succeeds { is_in_chosen_order(practice, result, rows[day]) }
-  claim if succeeds { is_no_longer_than_row(practice, result, rows[day]) }
+  claim if succeeds { is_in_chosen_order(practice, keep, day, result) }
+  claim if succeeds and keep is some(given) {
+    is_no_longer_than_row(practice, result, given.calendar.days[day])
+  }
 
-  choose(practice, rows, day, old_planner.order_day(practice, stops))
+  choose(practice, keep, day, old_planner.order_day(practice, stops))
 }
 
 // Puts each day of a kept calendar in order.
-pub fn order_rows(practice: Practice, rows: Calendar) -> Calendar {
-  claim if succeeds { is_ordered(practice, result, rows) }
-  claim if succeeds { is_no_longer_than_kept(practice, result, rows) }
+pub fn order_rows(practice: Practice, keep: Keep) -> Calendar {
+  claim if succeeds { is_ordered(practice, keep, result) }
+  claim if succeeds { is_no_longer_than_kept(practice, keep, result) }
   claim if succeeds {
-    every day, route in result { is_permutation(route, rows[day]) }
+    every day, route in result { is_permutation(route, keep.calendar.days[day]) }
   }
 
   var routes = calendar.empty()
-  for day in 0..month_days { routes[day] = order_day(practice, rows, day, rows[day]) }
+  for day in 0..month_days {
+    routes[day] = order_day(practice, keep, day, keep.calendar.days[day])
+  }
+
   routes
 }
 
 // Asks the old planner about each day again, and returns one that should be in another order.
-pub fn find_reordered_day(practice: Practice, days: Calendar, rows: Calendar) -> Day? {
-  claim if succeeds and result is none { is_ordered(practice, days, rows) }
-  claim if succeeds and result is none { is_no_longer_than_kept(practice, days, rows) }
+pub fn find_reordered_day(practice: Practice, keep: Keep?, days: Calendar) -> Day? {
+  claim if succeeds and result is none { is_ordered(practice, keep, days) }
+  claim if succeeds and result is none and keep is some(given) {
+    is_no_longer_than_kept(practice, given, days)
+  }
 
   for day in 0..month_days {
-    if order_day(practice, rows, day, days[day]) != days[day] { return day }
+    if order_day(practice, keep, day, days[day]) != days[day] { return day }
   }
 
   none

@@ -1,17 +1,14 @@
 // The calendar that the vet is given. Nothing is proved about the search or the Python, so their
 // calendars are checked here, and the claims say that no Plan can skip the check.
 import ./calendar { Calendar, driving, exact_driving }
-import ./kept { KeptCalendar }
+import ./kept { Keep }
 import ./month { Day }
-import ./moves { MoveLimit, keeps_move_limit }
+import ./moves { keeps_move_limit }
 import ./old_planner { is_in_driving_order, is_old_calendar }
 import ./ordering { is_no_longer_than_kept, is_ordered }
 import ./practice { Practice }
 import ./rules { Breach, find_breach, is_valid }
 import ./search
-
-// A calendar to start from in place of the old planner's, and how far the plan may stray from it.
-pub data Keep { calendar: KeptCalendar, move_limit: MoveLimit }
 
 pub type Plan {
   pub readonly practice: Practice,
@@ -52,26 +49,23 @@ pub fn Plan.new(practice: Practice, effort: Int, keep: Keep? = none) -> Plan {
     every route in result.days { is_in_driving_order(practice, route) }
   }
 
-  claim if succeeds and keep is some(given) {
-    is_ordered(practice, result.old_days, given.calendar.days)
-      and is_ordered(practice, result.days, given.calendar.days)
+  claim if succeeds and keep is not none {
+    is_ordered(practice, keep, result.old_days) and is_ordered(practice, keep, result.days)
   }
 
   claim if succeeds and keep is some(given) {
-    is_no_longer_than_kept(practice, result.old_days, given.calendar.days)
-      and is_no_longer_than_kept(practice, result.days, given.calendar.days)
+    is_no_longer_than_kept(practice, given, result.old_days)
+      and is_no_longer_than_kept(practice, given, result.days)
   }
 
-  rows = keep?.calendar.days else calendar.empty()
-  old_days = if keep is none {
-    old_planner.old_calendar(practice)
-  } else {
-    ordering.order_rows(practice, rows)
+  old_days = match keep {
+    none => old_planner.old_calendar(practice)
+    some(given) => ordering.order_rows(practice, given)
   }
 
-  proposal = search.improve(practice, old_days, effort, keep?.move_limit)
+  proposal = search.improve(practice, old_days, effort, keep)
   plan = Plan.choose(practice, old_days, proposal, keep)
-  if ordering.find_reordered_day(practice, plan.days, rows) is some(day) {
+  if ordering.find_reordered_day(practice, keep, plan.days) is some(day) {
     fail ReorderedDay { day }
   }
 

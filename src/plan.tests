@@ -1,4 +1,4 @@
-import ./helpers { Pond, calendar_of, practice_of, site, sites_of }
+import ./helpers { Pond, calendar_of, keeping, practice_of, site, sites_of }
 import ./old_planner { OldPlanner }
 
 fn neighbors() -> Practice { practice_of([site(:monthly, 50), site(:monthly, 51)]) }
@@ -57,8 +57,6 @@ test "over two months, each site is seen on time and before any quarantined one"
 }
 
 test "a proposal that moves too many settled sites is refused, though it's valid and shorter" {
-  keep = Keep { calendar: KeptCalendar { days: apart(), dropped: [] }, move_limit: 0 }
-  expect Plan.choose(neighbors(), apart(), together(), keep) fails ForbiddenMove {}
-  expect Plan.choose(neighbors(), apart(), together(), Keep { ..keep, move_limit: 1 }).days
-    == together()
+  expect Plan.choose(neighbors(), apart(), together(), keeping(apart(), 0)) fails ForbiddenMove {}
+  expect Plan.choose(neighbors(), apart(), together(), keeping(apart(), 1)).days == together()
 }

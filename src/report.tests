@@ -1,9 +1,8 @@
 import json
 import random
-import ./helpers { Pond, calendar_of, first_stop, practice_of, site }
-import ./kept { KeptCalendar }
+import ./helpers { Pond, calendar_of, first_stop, keeping, practice_of, site }
+import ./kept { Keep, KeptCalendar }
 import ./month { Weekday }
-import ./plan { Keep }
 import ./patterns
 import ./practice { Description }
 
@@ -289,11 +288,7 @@ test "the list has just the changes, and few settled sites move, none overdue" (
   })
 
   limit = allowed % 4
-  keep = Keep {
-    calendar: KeptCalendar { days: calendar_of(old_visits), dropped: [] },
-    move_limit: limit,
-  }
-
+  keep = keeping(calendar_of(old_visits), limit)
   parts =
     plan_text(Plan(practice, effort: 9000, keep: keep)).split_text("\n\n").map(part => "{part}")
   rows = parts[0].lines()[1..].map(line => read_line(line))

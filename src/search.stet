@@ -4,6 +4,7 @@
 import random { Rng }
 import ./calendar { Calendar, Route, day_length }
 import ./draft { Cost, Draft, clashes }
+import ./kept { Keep }
 import ./month { Frequency, month_days }
 import ./moves { MoveLimit }
 import ./old_planner
@@ -22,22 +23,41 @@ const most_neighbors_moved = 12
 // how much driving a round may add at first.
 data Stage { share: Int, boldness: Int }
 
-const fresh_stages: List<Stage> = [Stage { share: 100, boldness: 100 }]
+data Tactics {
+  stages: List<Stage>,
+  picks_from_one_day: Bool,  // whether some rounds move only neighbors that share a day
+  doubts_estimates: Bool,    // whether some rounds don't go by the draft's estimates
+}
+
+// With a first stop the estimates can be far out, since the old planner doesn't know that it goes
+// in front.
+fn fresh_tactics(practice: Practice) -> Tactics {
+  Tactics {
+    stages: [Stage { share: 100, boldness: 100 }],
+    picks_from_one_day: false,
+    doubts_estimates: practice.sites.any(site => site.first_stop),
+  }
+}
 
 // A kept calendar is often nearly right, and a bold search soon strays too far to find the few
 // moves that it needs. So a careful stage comes first, and another polishes the best calendar at
 // the end. The rest of the effort is left for putting back needless moves.
-const kept_stages: List<Stage> = [
-  Stage { share: 25, boldness: 10 },
-  Stage { share: 40, boldness: 100 },
-  Stage { share: 20, boldness: 10 },
-]
+const kept_tactics = Tactics {
+  stages: [
+    Stage { share: 25, boldness: 10 },
+    Stage { share: 40, boldness: 100 },
+    Stage { share: 20, boldness: 10 },
+  ],
+  picks_from_one_day: true,
+  doubts_estimates: true,  // When few sites may move, the same estimates keep coming up.
+}
 
 type Search {
   practice: read Practice,
-  move_limit: MoveLimit?,             // none unless the old calendar is kept
-  kept_rows: Calendar,                // the old calendar if it's kept, or else empty
+  keep: Keep?,
+  tactics: Tactics,
   settled_days: Map<Place, Pattern>,  // each settled site's days in the kept calendar
+  move_limit: MoveLimit,              // how many of those may get different days
   choices: List<List<Pattern>>,       // for each site
   // for each site that may move, the nearest ones that may, starting with itself
   neighborhoods: List<List<Place>>,
@@ -49,19 +69,18 @@ type Search {
 
 // Returns the best calendar that it finds, starting from the old one. Every site gets an acceptable
 // pattern, and every day is in driving order, but some days may still be too long or have a clash.
-// With a limit, at most that many settled sites move, and none is made overdue.
+// With a kept calendar, its limit on moves holds, and no settled site is made overdue.
 pub fn improve(
   practice: Practice,
   old_days: Calendar,
   effort: Int,
-  move_limit: MoveLimit? = none,
+  keep: Keep? = none,
 ) -> Calendar {
-  old_draft = Draft(old_days)
-  var search = Search(practice, old_draft, move_limit)
-  var best = search.with_acceptable_patterns(old_draft)
+  var search = Search(practice, keep)
+  var best = search.with_acceptable_patterns(Draft(old_days))
   if search.neighborhoods.is_empty() { return best.days }
 
-  for stage in if move_limit is none { fresh_stages } else { kept_stages } {
+  for stage in copy search.tactics.stages {
     best = search.best_from(best, effort * stage.share / 100, stage.boldness)
     search.effort_spent = 0
   }
@@ -69,24 +88,39 @@ pub fn improve(
   search.without_needless_moves(best).days
 }
 
-fn Search.new(practice: Practice, old_draft: Draft, move_limit: MoveLimit?) -> Search {
+fn Search.new(practice: Practice, keep: Keep?) -> Search {
   acceptable = Frequency.all.map(frequency => patterns.acceptable(practice, frequency))
   var choices = practice.sites.map(site => acceptable[Int(site.visits)])
-  var settled_days = Map<Place, Pattern>()
-  for place, site in practice.sites {
-    old_pattern = old_draft.pattern_of(place)
-    if move_limit is none or not choices[place].has(old_pattern) { continue }
 
-    settled_days[place] = old_pattern
+  // Only here does the search ask whether a calendar is kept. If none is, no site is settled, so
+  // every site may move and the limit holds none back.
+  (tactics, settled_days, move_limit) = match keep {
+    none => (fresh_tactics(practice), Map<Place, Pattern>(), MoveLimit(0))
+    some(given) => (kept_tactics, settled_patterns(given, choices), given.move_limit)
+  }
+
+  for place, old_pattern in settled_days {
+    longest_gap = practice.sites[place].visits.longest_gap
     choices[place].retain(pattern => {
-      moves.wait(old_pattern, pattern) is some(wait) and wait <= site.visits.longest_gap
+      moves.wait(old_pattern, pattern) is some(wait) and wait <= longest_gap
     })
   }
 
-  movable = all_sites(practice).filter(place => move_limit != 0 or not settled_days.has(place))
+  movable = all_sites(practice).filter(place => move_limit > 0 or not settled_days.has(place))
   neighborhoods = movable.map(place => neighborhood(practice, movable, place))
-  kept_rows = if move_limit is none { calendar.empty() } else { old_draft.days }
-  Search { practice, move_limit, kept_rows, settled_days, choices, neighborhoods }
+  Search { practice, keep, tactics, settled_days, move_limit, choices, neighborhoods }
+}
+
+// The sites whose kept days are still among their choices, with those days.
+fn settled_patterns(keep: Keep, choices: [List<Pattern>]) -> Map<Place, Pattern> {
+  kept_draft = Draft(keep.calendar.days)
+  var settled = Map<Place, Pattern>()
+  for place, acceptable in choices {
+    pattern = kept_draft.pattern_of(place)
+    if acceptable.has(pattern) { settled[place] = pattern }
+  }
+
+  settled
 }
 
 fn all_sites(practice: Practice) -> List<Place> { List.filled_by(practice.sites.size, at => at) }
@@ -113,10 +147,6 @@ fn Search.best_from(edit self, take start: Draft, effort: Int, boldness: Int) ->
   average_trip =
     all_sites(@practice).sum(place => 2 * Int(@practice.drive(home, place))) / @practice.sites.size
 
-  // When few sites may move, the same estimates keep coming up. With a first stop they can be far
-  // out, since the old planner doesn't know that it goes in front. So some rounds don't go by them.
-  doubts_estimates = @move_limit is not none or @practice.sites.any(site => site.first_stop)
-
   while @effort_spent < effort {
     // To get out of a dead end, a round may add some driving, but less as the effort runs out. It
     // may add overtime too, or now and then a clash, until a calendar is found that has none.
@@ -131,14 +161,10 @@ fn Search.best_from(edit self, take start: Draft, effort: Int, boldness: Int) ->
     @effort_spent += effort_per_round
 
     var draft = current
-    picked = if @move_limit is some(move_limit) {
-      @pick_within_limit(edit draft, move_limit)
-    } else {
-      @pick_sites(current)
-    }
+    picked = @pick_within_limit(edit draft)
 
     // The estimate only says that it's worth asking. The vet drives the old planner's order.
-    if doubts_estimates and not picked.is_empty() and @rng.chance(0.05) {
+    if @tactics.doubts_estimates and not picked.is_empty() and @rng.chance(0.05) {
       pattern = @rng.choice(@choices[picked[0]]) else panic("every site has a pattern")
       draft.move(@practice, picked[0], pattern)
       @move_sites(edit draft, picked[1..])
@@ -200,11 +226,12 @@ fn Search.pick_from_one_day(edit self, draft: Draft) -> List<Place> {
 }
 
 // Picks sites that can all move without passing the limit. It may put others back to make room.
-fn Search.pick_within_limit(edit self, edit draft: Draft, move_limit: MoveLimit) -> List<Place> {
-  var picked = if @rng.chance(0.5) { @pick_from_one_day(draft) } else { @pick_sites(draft) }
+fn Search.pick_within_limit(edit self, edit draft: Draft) -> List<Place> {
+  is_from_one_day = @tactics.picks_from_one_day and @rng.chance(0.5)
+  var picked = if is_from_one_day { @pick_from_one_day(draft) } else { @pick_sites(draft) }
   moved = @moved_sites(draft)
   unmoved = picked.filter(place => @settled_days.has(place) and not moved.has(place))
-  excess = moved.size + unmoved.size - move_limit
+  excess = moved.size + unmoved.size - @move_limit
   if excess <= 0 { return picked }
 
   others = moved.filter(place => not picked.has(place))
@@ -266,7 +293,7 @@ fn Search.order_changed_days(edit self, edit draft: Draft, before: Draft) {
   for day in 0..month_days {
     if draft.days[day] == before.days[day] { continue }
     planned = @ordered(draft.days[day])
-    draft.set_route(day, ordering.choose(@practice, @kept_rows, day, planned))
+    draft.set_route(day, ordering.choose(@practice, @keep, day, planned))
   }
 }
 

@@ -1,4 +1,6 @@
-import ./helpers { Pond, calendar_of, first_stop, order_by_hand, practice_of, site, sites_of }
+import ./helpers {
+  Pond, calendar_of, first_stop, keeping, order_by_hand, practice_of, site, sites_of,
+}
 import ./month { Day }
 import ./practice { Site }
 import ./rules
@@ -101,7 +103,8 @@ test "a very full month is fitted" {
 
 test "in a kept calendar, only the sites that aren't settled get new days" {
   practice = practice_of(List.filled(4, site(:monthly, 50)) + [site(:monthly, -50)])
-  days = improve(practice, calendar_of([[0], [1], [], [5], [2, 3]]), small_effort, move_limit: 0)
+  old_days = calendar_of([[0], [1], [], [5], [2, 3]])
+  days = improve(practice, old_days, small_effort, keeping(old_days))
   expect rules.find_breach(practice, days) is none
   expect days[0].has(0) and days[1].has(1) and calendar.driving(practice, days) == 300
 }
@@ -154,7 +157,8 @@ fn improve_kept(
   limit: MoveLimit,
   effort: Int,
 ) -> List<List<Day>> {
-  days = improve(practice, ordering.order_rows(practice, calendar_of(kept)), effort, limit)
+  keep = keeping(calendar_of(kept), limit)
+  days = improve(practice, ordering.order_rows(practice, keep), effort, keep)
   patterns_in(practice, days)
 }
 
@@ -192,9 +196,9 @@ test "no settled site moves if it could go back alone" (ponds: FewPonds, seed: u
 test "putting one site back can let an earlier one go back too" {
   // Site 0 can't return to day 1 until site 1 has left it, since no two sites fit in a day.
   practice = practice_of(List.filled(2, site(:monthly, 100)), day_minutes: 230)
-  old_draft = Draft(calendar_of([[1], [2]]))
-  var search = Search(practice, old_draft, 2)
-  expect search.without_needless_moves(Draft(calendar_of([[0], [1]]))).days == old_draft.days
+  old_days = calendar_of([[1], [2]])
+  var search = Search(practice, keeping(old_days, 2))
+  expect search.without_needless_moves(Draft(calendar_of([[0], [1]]))).days == old_days
 }
 
 // On days this long, the old planner's order often differs from the estimate.
@@ -265,7 +269,7 @@ test "a site goes back to a kept day that only fits in its row's order" {
   practice = practice_of([first_stop(far), site(:monthly, -50), far], day_minutes: 330)
   var rows = calendar.empty()
   rows[7] = [0, 2, 1]
-  var search = Search(practice, Draft(rows), 1)
+  var search = Search(practice, keeping(rows, 1))
   expect search.without_needless_moves(Draft(calendar_of([[7], [0], [7]]))).days == rows
 }
 
