@@ -19,6 +19,15 @@ const effort_per_round = 300
 
 const most_neighbors_moved = 12
 
+// How often a round takes each of its options, where it has them.
+const add_clash_chance = 0.05
+const ignore_estimates_chance = 0.05
+const one_day_chance = 0.5         // to pick neighbors that share a day,
+const bad_day_chance = 0.5         // and for that day to be one that breaks a rule
+const clashing_day_chance = 0.2    // to pick all the sites of a day with a clash, and of another
+const two_days_chance = 0.2        // to pick all the sites of any two days
+const frequent_first_chance = 0.5  // to place first stops and frequent visits before the rest
+
 // A part of the search. Both are percentages: of the whole effort, and of an average trip, which is
 // how much driving a round may add at first.
 data Stage { share: Int, boldness: Int }
@@ -64,7 +73,15 @@ type Search {
   // the old planner's answers, by their sorted stops
   known_routes: Map<List<Place>, Route> = Map(),
   rng: Rng = random.new(1),
+  // since the last stage ended, so the first stage also pays for mending the old calendar
   effort_spent: Int = 0,
+}
+
+// A calendar that the search has reached, with each day in order.
+data Candidate { draft: Draft, cost: Cost, settled_moves: Int }
+
+fn Candidate.is_better_than(self, other: Candidate) -> Bool {
+  (@cost, @settled_moves) < (other.cost, other.settled_moves)
 }
 
 // Returns the best calendar that it finds, starting from the old one. Every site gets an acceptable
@@ -80,11 +97,7 @@ pub fn improve(
   var best = search.with_acceptable_patterns(Draft(old_days))
   if search.neighborhoods.is_empty() { return best.days }
 
-  for stage in copy search.tactics.stages {
-    best = search.best_from(best, effort * stage.share / 100, stage.boldness)
-    search.effort_spent = 0
-  }
-
+  for stage in copy search.tactics.stages { best = search.run_stage(stage, best, effort) }
   search.without_needless_moves(best).days
 }
 
@@ -140,52 +153,62 @@ fn Search.with_acceptable_patterns(edit self, old_draft: Draft) -> Draft {
   draft
 }
 
-fn Search.best_from(edit self, take start: Draft, effort: Int, boldness: Int) -> Draft {
-  var current = start, current_cost = start.cost(@practice)
-  var best = start, best_cost = current_cost
-  home = @practice.home()
-  average_trip =
-    all_sites(@practice).sum(place => 2 * Int(@practice.drive(home, place))) / @practice.sites.size
-
+// Runs rounds until the stage's share of the effort is spent, and returns the best calendar seen.
+fn Search.run_stage(edit self, stage: Stage, take start: Draft, whole_effort: Int) -> Draft {
+  effort = whole_effort * stage.share / 100
+  first_allowance = average_trip(@practice) * stage.boldness / 100
+  var current = @candidate(start, start.cost(@practice))
+  var best = current
   while @effort_spent < effort {
-    // To get out of a dead end, a round may add some driving, but less as the effort runs out. It
-    // may add overtime too, or now and then a clash, until a calendar is found that has none.
-    allowance = @rng.between(0, average_trip * boldness / 100 * (effort - @effort_spent) / effort)
-    may_add_clash = best_cost.clashes > 0 and @rng.chance(0.05)
-    limit = Cost {
-      clashes: if may_add_clash { best_cost.clashes + 1 } else { current_cost.clashes },
-      overtime: if best_cost.overtime == 0 { 0 } else { current_cost.overtime + allowance },
-      driving: current_cost.driving + allowance,
-    }
-
-    @effort_spent += effort_per_round
-
-    var draft = current
-    picked = @pick_within_limit(edit draft)
-
-    // The estimate only says that it's worth asking. The vet drives the old planner's order.
-    if @tactics.doubts_estimates and not picked.is_empty() and @rng.chance(0.05) {
-      pattern = @rng.choice(@choices[picked[0]]) else panic("every site has a pattern")
-      draft.move(@practice, picked[0], pattern)
-      @move_sites(edit draft, picked[1..])
-    } else {
-      @move_sites(edit draft, picked)
-      if draft.cost(@practice) > limit { continue }
-    }
-
-    @order_changed_days(edit draft, current)
-    cost = draft.cost(@practice)
-    if cost > limit { continue }
-
-    current = draft
-    current_cost = cost
-    if (cost, @moved_sites(current).size) < (best_cost, @moved_sites(best).size) {
-      best = current
-      best_cost = cost
-    }
+    most_added = first_allowance * (effort - @effort_spent) / effort
+    limit = @cost_limit(current.cost, best.cost, most_added)
+    current = @run_round(current.draft, limit) else continue
+    if current.is_better_than(best) { best = current }
   }
 
-  best
+  @effort_spent = 0
+  best.draft
+}
+
+fn average_trip(practice: Practice) -> Int {
+  round_trips = all_sites(practice).sum(place => 2 * Int(practice.drive(practice.home(), place)))
+  round_trips / practice.sites.size
+}
+
+fn Search.candidate(self, take draft: Draft, cost: Cost) -> Candidate {
+  settled_moves = @moved_sites(draft).size
+  Candidate { draft, cost, settled_moves }
+}
+
+// The most that a round's calendar may cost. To get out of a dead end, it may add some driving. It
+// may add overtime too, or now and then a clash, until a calendar is found that has none.
+fn Search.cost_limit(edit self, current: Cost, best: Cost, most_added: Int) -> Cost {
+  allowance = @rng.between(0, most_added)
+  may_add_clash = best.clashes > 0 and @rng.chance(add_clash_chance)
+  Cost {
+    clashes: if may_add_clash { best.clashes + 1 } else { current.clashes },
+    overtime: if best.overtime == 0 { 0 } else { current.overtime + allowance },
+    driving: current.driving + allowance,
+  }
+}
+
+// Moves a few sites. Returns none if the calendar would then cost more than the limit.
+fn Search.run_round(edit self, current: Draft, limit: Cost) -> Candidate? {
+  @effort_spent += effort_per_round
+  var draft = copy current
+  picked = @pick_within_limit(edit draft)
+  if @tactics.doubts_estimates and not picked.is_empty() and @rng.chance(ignore_estimates_chance) {
+    @move_by_chance(edit draft, picked[0])
+    @move_sites(edit draft, picked[1..])
+  } else {
+    // Putting days in order is slow, so it's only done if the estimate says that it's worth it.
+    @move_sites(edit draft, picked)
+    if draft.cost(@practice) > limit { return none }
+  }
+
+  @order_changed_days(edit draft, current)
+  cost = draft.cost(@practice)
+  if cost > limit { none } else { @candidate(draft, cost) }
 }
 
 // Picks a site and its neighbors, or now and then the sites of two days.
@@ -193,11 +216,11 @@ fn Search.pick_sites(edit self, draft: Draft) -> List<Place> {
   // A quarantined first stop may need a whole day cleared, which would take many small rounds.
   // That's its own day, or another if it shares that with a second one.
   clashing_days = draft.days.filter(route => clashes(@practice, route) > 0)
-  if @rng.choice(clashing_days) is some(route) and @rng.chance(0.2) {
+  if @rng.choice(clashing_days) is some(route) and @rng.chance(clashing_day_chance) {
     return Set.of(route + draft.days[@rng.below(month_days)]).keys()
   }
 
-  if @rng.chance(0.2) {
+  if @rng.chance(two_days_chance) {
     busy_days = draft.days.filter(route => not route.is_empty())
     return Set.of(@rng.sample(busy_days, min(2, busy_days.size)).join([])).keys()
   }
@@ -213,7 +236,7 @@ fn Search.pick_from_one_day(edit self, draft: Draft) -> List<Place> {
     day_length(@practice, route) > @practice.day_minutes or clashes(@practice, route) > 0
   })
 
-  route = if @rng.chance(0.5) and @rng.choice(bad_days) is some(bad_day) {
+  route = if @rng.chance(bad_day_chance) and @rng.choice(bad_days) is some(bad_day) {
     bad_day
   } else {
     movable = @neighborhoods[@rng.below(@neighborhoods.size)][0]
@@ -227,7 +250,7 @@ fn Search.pick_from_one_day(edit self, draft: Draft) -> List<Place> {
 
 // Picks sites that can all move without passing the limit. It may put others back to make room.
 fn Search.pick_within_limit(edit self, edit draft: Draft) -> List<Place> {
-  is_from_one_day = @tactics.picks_from_one_day and @rng.chance(0.5)
+  is_from_one_day = @tactics.picks_from_one_day and @rng.chance(one_day_chance)
   var picked = if is_from_one_day { @pick_from_one_day(draft) } else { @pick_sites(draft) }
   moved = @moved_sites(draft)
   unmoved = picked.filter(place => @settled_days.has(place) and not moved.has(place))
@@ -265,13 +288,19 @@ fn Search.without_needless_moves(edit self, start: Draft) -> Draft {
   }
 }
 
+fn Search.move_by_chance(edit self, edit draft: Draft, place: Place) {
+  pattern = @rng.choice(@choices[place]) else panic("every site has a pattern")
+  draft.move(@practice, place, pattern)
+}
+
+// Gives each site the pattern that the estimates favor.
 fn Search.move_sites(edit self, edit draft: Draft, take places: List<Place>) {
   for place in places { draft.remove(place) }
 
   // It often helps if the frequent visits go first, so that the rarer ones can join their trips.
   // First stops go ahead of those, while there are still days that suit them.
   @rng.shuffle(edit places)
-  if @rng.chance(0.5) {
+  if @rng.chance(frequent_first_chance) {
     places.sort_by(place => {
       site = @practice.sites[place]
       (not site.first_stop, -site.visits.visits)
