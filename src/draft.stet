@@ -81,8 +81,7 @@ pub fn Draft.remove(edit self, place: Place) {
   for day in 0..month_days { @days[day].retain(stop => stop != place) }
 }
 
-// Gives a site the pattern that adds the least cost. A tie goes to the favorite, then to one that
-// stays on the same weekday, and is then settled by chance.
+// Gives a site the pattern with the best rank. A tie is settled by chance.
 pub fn Draft.add(
   edit self,
   practice: Practice,
@@ -94,24 +93,47 @@ pub fn Draft.add(
   require not choices.is_empty()
 
   detours = @days.map(route => shortest_detour(practice, route, place))
-  var least = (Cost {}, false, false), cheapest = List<Size>()
-  for at, pattern in choices {
-    var cost = Cost {}
-    for day in pattern { cost = cost.plus(detours[day].cost) }
-    if at > 0 and cost > least.0 { continue }
+  best = best_choices(choices, detours, favorite)
+  for day in choices[best[rng.below(best.size)]] { @days[day].insert(detours[day].position, place) }
+}
 
-    rank = (cost, pattern != favorite, pattern.any(day => day % 7 != pattern[0] % 7))
-    if at == 0 or rank < least {
+// How well a pattern suits a site. The fields are compared in order, and less is better.
+data Rank { cost: Cost, is_not_favorite: Bool, changes_weekday: Bool }
+
+Rank is Ordered
+
+fn Rank.new(pattern: [Day], cost: Cost, favorite: [Day]) -> Rank {
+  Rank {
+    cost,
+    is_not_favorite: pattern != favorite,
+    changes_weekday: pattern.any(day => day % 7 != pattern[0] % 7),
+  }
+}
+
+// Returns the positions of the choices that tie for the best rank.
+fn best_choices(choices: [Pattern], detours: [Detour], favorite: [Day]) -> List<Size> {
+  var least = Rank(choices[0], added_cost(detours, choices[0]), favorite), best = List<Size>()
+  for at, pattern in choices {
+    // Most patterns lose on their cost alone, which is quicker than working out their rank.
+    cost = added_cost(detours, pattern)
+    if cost > least.cost { continue }
+
+    rank = Rank(pattern, cost, favorite)
+    if rank < least {
       least = rank
-      cheapest.clear()
+      best.clear()
     }
 
-    if rank == least { cheapest.push(at) }
+    if rank == least { best.push(at) }
   }
 
-  for day in choices[cheapest[rng.below(cheapest.size)]] {
-    @days[day].insert(detours[day].position, place)
-  }
+  best
+}
+
+fn added_cost(detours: [Detour], pattern: [Day]) -> Cost {
+  var cost = Cost {}
+  for day in pattern { cost = cost.plus(detours[day].cost) }
+  cost
 }
 
 // Gives a site this pattern in place of the one that it has, whatever that costs.
@@ -146,8 +168,11 @@ fn shortest_detour(practice: Practice, route: Route, place: Place) -> Detour {
 
   length = day_length(practice, route)
   added_overtime = overtime(practice, length + driving + site.minutes) - overtime(practice, length)
-  rivals = if site.first_stop { route.size } else { first_stop_count(practice, route) }
-  added_clashes = clashes_with(practice, route[..rivals], place)
+
+  // Every clash has a first stop in it. So a site that isn't one need only be compared with the
+  // first stops at the route's front, which saves looking at the whole day.
+  rivals = if site.first_stop { route[..] } else { route[..first_stop_count(practice, route)] }
+  added_clashes = clashes_with(practice, rivals, place)
   Detour { position, cost: Cost { clashes: added_clashes, overtime: added_overtime, driving } }
 }
 
