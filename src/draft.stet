@@ -1,5 +1,5 @@
 // A calendar that's being changed, a whole visit pattern at a time. Its routes are quick estimates,
-// until the search replaces them with the old planner's.
+// until the search replaces them with the driven routes that ordering.stet describes.
 import random { Rng }
 import ./calendar { Calendar, Route, day_length }
 import ./month { Day, month_days }

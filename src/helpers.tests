@@ -52,7 +52,7 @@ pub fn keeping(rows: Calendar, move_limit: MoveLimit = 0) -> Keep {
 
 // A plain model of how a day is ordered, given its row in a kept calendar.
 pub fn order_by_hand(practice: Practice, stops: [Place], row: Route) -> Route {
-  planned = old_planner.order_day(practice, stops)
+  planned = old_planner.planned_route(practice, stops)
   if Set.of(row) != Set.of(stops) { return planned }
   for at in 1..row.size {
     (earlier, later) = (practice.sites[row[at - 1]], practice.sites[row[at]])

@@ -449,7 +449,7 @@ test "a first stop goes to the front, and both calendars' times go by that order
     """
 }
 
-test "a kept calendar is ordered afresh, with its first stop in front" {
+test "a row whose first stop isn't in front gives way to the planned route" {
   practice = farms([
     farm("Alder", 0.0, 0.3),
     farm("Birch", 0.4, 0.4, "twice_monthly", first_stop: true),
@@ -699,7 +699,7 @@ test "a row's order isn't kept if it has a clean site after a quarantined one, o
     """
 }
 
-test "a kept day that gains a site is ordered afresh, and is compared with its row's order" {
+test "a kept day that gains a site gets its planned route, and is compared with its row's order" {
   practice = farms(far_sides() + [farm("Dahl", 0.1, 0.0)], `"mon"`)
   expect run_keeping(practice, "Week 2 Mon Alder > Cedar > Birch\nWeek 3 Mon Dahl\n", moves: 1) == 0
   expect Stdout.out == """

@@ -21,7 +21,7 @@ pub table WrongAnswer | message: Str {
 
 // **The route is in the old planner's order, but for first stops, which are in front.** The planner
 // was given the true drives and quarantines of these stops, and this is what it answered.
-pub spec fn is_in_driving_order(practice: Practice, route: [Place]) -> Bool {
+pub spec fn is_planned_route(practice: Practice, route: [Place]) -> Bool {
   route.is_empty()
     or any OldPlanner.order_day(minutes, quarantined) returned order {
       describes_stops(practice, route.sorted(), minutes, quarantined)
@@ -61,7 +61,7 @@ spec fn first_stops_then_others(practice: Practice, route: [Place]) -> [Place] {
 pub spec fn is_old_calendar(practice: Practice, days: [Route]) -> Bool {
   (any OldPlanner.choose_days(demands, workdays) returned chosen {
     describes_month(practice, demands, workdays) and has_same_stops(days, chosen)
-  }) and every route in days { is_in_driving_order(practice, route) }
+  }) and every route in days { is_planned_route(practice, route) }
 }
 
 spec fn describes_month(practice: Practice, demands: [Demand], workdays: [Bool]) -> Bool {
@@ -78,11 +78,11 @@ spec fn has_same_stops(days: [Route], chosen: [List<Int>]) -> Bool {
     and every day, route in days { is_permutation(route.map(stop => Int(stop)), chosen[day]) }
 }
 
-// Puts one day's stops in driving order. They're sorted first, so that the same stops get the same
-// drive in the old calendar and the new one.
-pub fn order_day(practice: Practice, stops: [Place]) -> Route {
+// Has the Python order one day's stops, and puts any first stop in front. They're sorted first, so
+// that the same stops get the same route in the old calendar and the new one.
+pub fn planned_route(practice: Practice, stops: [Place]) -> Route {
   claim if succeeds { is_permutation(result, stops) }
-  claim if succeeds { is_in_driving_order(practice, result) }
+  claim if succeeds { is_planned_route(practice, result) }
 
   if stops.is_empty() { return [] }
   sorted = stops.sorted()
@@ -95,11 +95,11 @@ pub fn order_day(practice: Practice, stops: [Place]) -> Route {
   if order.sorted() != positions { fail WrongAnswer.changed_stops }
   route = order.map(at => sorted[at])
   proof keeps_stops(sorted, order, route)
-  driven = with_first_stops_in_front(practice, route)
-  prove driven.sorted() == sorted
-  prove is_arranged(practice, sorted, order, driven)
+  planned = with_first_stops_in_front(practice, route)
+  prove planned.sorted() == sorted
+  prove is_arranged(practice, sorted, order, planned)
   prove describes_stops(practice, sorted, minutes, quarantined)
-  driven
+  planned
 }
 
 fn with_first_stops_in_front(practice: Practice, route: [Place]) -> Route {
@@ -139,7 +139,7 @@ pub fn old_calendar(practice: Practice) -> Calendar {
 
     if not stops.all(stop => 0 <= stop < practice.sites.size) { fail WrongAnswer.unknown_site }
     places = stops.map(stop => Place(stop))
-    routes[day] = order_day(practice, places)
+    routes[day] = planned_route(practice, places)
     prove places.map(stop => Int(stop)) == stops
   }
 

@@ -22,7 +22,7 @@ test "the old planner keeps days off free" {
 test "a quarantined site is last, even if it's on the way" {
   practice =
     practice_of([site(:weekly, 10, quarantined: true), site(:weekly, 20), site(:weekly, 30)])
-  expect order_day(practice, [0, 2, 1]) == [1, 2, 0]
+  expect planned_route(practice, [0, 2, 1]) == [1, 2, 0]
 }
 
 test "a drive that crosses itself is untangled" {
@@ -33,16 +33,16 @@ test "a drive that crosses itself is untangled" {
     site(:weekly, 20, -10),
     site(:weekly, 60),
   ])
-  expect order_day(practice, [0, 1, 2, 3]) == [0, 1, 3, 2]
+  expect planned_route(practice, [0, 1, 2, 3]) == [0, 1, 3, 2]
 }
 
 test "any day keeps its stops, with the quarantined ones last" (ponds: List<(i8, i8, Bool)>) {
   practice = practice_of(ponds.map(((east, north, is_sick)) => site(:weekly, east, north, is_sick)))
   stops = List.filled_by(ponds.size, at => Place(at))
-  route = order_day(practice, stops)
+  route = planned_route(practice, stops)
   expect route.sorted() == stops
   expect route.map(stop => ponds[stop].2).is_sorted()
-  expect order_day(practice, stops.reversed()) == route
+  expect planned_route(practice, stops.reversed()) == route
 }
 
 // Each has its place, whether it's quarantined, and whether it's a first stop.
@@ -52,15 +52,15 @@ test "first stops go to the front, and nothing else changes order" (ponds: Marke
   plain = ponds.map(((east, north, is_sick, _)) => site(:weekly, east, north, is_sick))
   marked = List.filled_by(ponds.size, at => Site { ..plain[at], first_stop: ponds[at].3 })
   stops = List.filled_by(ponds.size, at => Place(at))
-  expect order_day(practice_of(marked), stops)
-    == order_day(practice_of(plain), stops).sorted_by(stop => not ponds[stop].3)
+  expect planned_route(practice_of(marked), stops)
+    == planned_route(practice_of(plain), stops).sorted_by(stop => not ponds[stop].3)
 }
 
 test "an order that drops, repeats or invents a stop is refused" {
   practice = practice_of([site(:weekly, 1), site(:weekly, 2)])
   orders: List<List<Int>> = [[0], [0, 0], [0, 2], [-1, 0], [0, 1, 1]]
   OldPlanner.order_day.answer_next(orders[each(0..5)])
-  expect order_day(practice, [0, 1]) fails WrongAnswer.changed_stops
+  expect planned_route(practice, [0, 1]) fails WrongAnswer.changed_stops
 }
 
 test "a calendar of the wrong length, or with an unknown site, is refused" {

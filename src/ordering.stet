@@ -1,9 +1,12 @@
-// The order of each day's drive. It's the old planner's, unless the day's row in a kept calendar is
-// better.
+// The order of each day's drive, which is reached in three steps:
+// 1. The Python orders the stops, in `OldPlanner.order_day`.
+// 2. First stops go to the front, which gives the *planned* route, in old_planner.stet.
+// 3. The day's row in a kept calendar takes its place if it's better. That gives the *driven*
+//    route, which is the one that's timed and printed.
 import ./calendar { Calendar, Route, exact_day_length, exact_route_driving, route_driving }
 import ./kept { Keep }
 import ./month { Day, month_days }
-import ./old_planner { is_in_driving_order }
+import ./old_planner { is_planned_route }
 import ./practice { Place, Practice }
 import ./rules { is_safe_order }
 
@@ -20,16 +23,16 @@ spec fn row_or_planned(practice: Practice, keep: Keep?, day: Day, planned: [Plac
   if is_better_row(practice, row, planned) { row } else { planned }
 }
 
-// **The route is its row if that's better, and is otherwise in the old planner's order.**
-spec fn is_in_chosen_order(practice: Practice, keep: Keep?, day: Day, route: [Place]) -> Bool {
-  any old_planner.order_day(_, _) returned planned {
-    is_in_driving_order(practice, planned) and route == row_or_planned(practice, keep, day, planned)
+// **The route is its row if that's better, and is otherwise the planned one.**
+spec fn is_driven_route(practice: Practice, keep: Keep?, day: Day, route: [Place]) -> Bool {
+  any old_planner.planned_route(_, _) returned planned {
+    is_planned_route(practice, planned) and route == row_or_planned(practice, keep, day, planned)
   }
 }
 
-pub spec fn is_ordered(practice: Practice, keep: Keep?, days: [Route]) -> Bool {
+pub spec fn has_driven_routes(practice: Practice, keep: Keep?, days: [Route]) -> Bool {
   days.size == month_days
-    and every day in 0..month_days { is_in_chosen_order(practice, keep, day, days[day]) }
+    and every day in 0..month_days { is_driven_route(practice, keep, day, days[day]) }
 }
 
 // **A day with its kept row's sites never takes longer than the row does,** unless the row's order
@@ -46,8 +49,8 @@ pub spec fn is_no_longer_than_kept(practice: Practice, keep: Keep, days: [Route]
   }
 }
 
-// Chooses between a day's row and `planned`, which is the day's stops in the old planner's order.
-pub fn choose(practice: Practice, keep: Keep?, day: Day, take planned: Route) -> Route {
+// Returns a day's driven route, given its planned one.
+pub fn choose_route(practice: Practice, keep: Keep?, day: Day, take planned: Route) -> Route {
   claim result == row_or_planned(practice, keep, day, planned)
 
   some(given) = keep else return planned
@@ -59,19 +62,19 @@ pub fn choose(practice: Practice, keep: Keep?, day: Day, take planned: Route) ->
   if is_better { row } else { planned }
 }
 
-fn order_day(practice: Practice, keep: Keep?, day: Day, stops: [Place]) -> Route {
+fn driven_route(practice: Practice, keep: Keep?, day: Day, stops: [Place]) -> Route {
   claim if succeeds { is_permutation(result, stops) }
-  claim if succeeds { is_in_chosen_order(practice, keep, day, result) }
+  claim if succeeds { is_driven_route(practice, keep, day, result) }
   claim if succeeds and keep is some(given) {
     is_no_longer_than_row(practice, result, given.calendar.days[day])
   }
 
-  choose(practice, keep, day, old_planner.order_day(practice, stops))
+  choose_route(practice, keep, day, old_planner.planned_route(practice, stops))
 }
 
-// Puts each day of a kept calendar in order.
+// Gives each day of a kept calendar its driven route.
 pub fn order_rows(practice: Practice, keep: Keep) -> Calendar {
-  claim if succeeds { is_ordered(practice, keep, result) }
+  claim if succeeds { has_driven_routes(practice, keep, result) }
   claim if succeeds { is_no_longer_than_kept(practice, keep, result) }
   claim if succeeds {
     every day, route in result { is_permutation(route, keep.calendar.days[day]) }
@@ -79,21 +82,21 @@ pub fn order_rows(practice: Practice, keep: Keep) -> Calendar {
 
   var routes = calendar.empty()
   for day in 0..month_days {
-    routes[day] = order_day(practice, keep, day, keep.calendar.days[day])
+    routes[day] = driven_route(practice, keep, day, keep.calendar.days[day])
   }
 
   routes
 }
 
-// Asks the old planner about each day again, and returns one that should be in another order.
+// Asks the old planner about each day again, and returns one whose route isn't its driven route.
 pub fn find_reordered_day(practice: Practice, keep: Keep?, days: Calendar) -> Day? {
-  claim if succeeds and result is none { is_ordered(practice, keep, days) }
+  claim if succeeds and result is none { has_driven_routes(practice, keep, days) }
   claim if succeeds and result is none and keep is some(given) {
     is_no_longer_than_kept(practice, given, days)
   }
 
   for day in 0..month_days {
-    if order_day(practice, keep, day, days[day]) != days[day] { return day }
+    if driven_route(practice, keep, day, days[day]) != days[day] { return day }
   }
 
   none

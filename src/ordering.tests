@@ -53,7 +53,7 @@ test "whatever order a row has, its day gets the order that the rule gives" {
   rows: Calendar = List.filled_by(month_days, _ => rng.sample(places, rng.between(0, 5)))
   for day, row in rows {
     stops = if rng.chance(0.8) { row } else { rng.sample(places, row.size) }
-    expect order_day(practice, keeping(rows), Day(day), stops)
+    expect driven_route(practice, keeping(rows), Day(day), stops)
       == order_by_hand(practice, stops, row)
   }
 }

@@ -4,8 +4,8 @@ import ./calendar { Calendar, driving, exact_driving }
 import ./kept { Keep }
 import ./month { Day }
 import ./moves { keeps_move_limit }
-import ./old_planner { is_in_driving_order, is_old_calendar }
-import ./ordering { is_no_longer_than_kept, is_ordered }
+import ./old_planner { is_planned_route, is_old_calendar }
+import ./ordering { is_no_longer_than_kept, has_driven_routes }
 import ./practice { Practice }
 import ./rules { Breach, find_breach, is_valid }
 import ./search
@@ -31,7 +31,7 @@ pub type Plan {
 // The search's best calendar, and a rule that it breaks.
 pub data NoValidCalendar { days: Calendar, breach: Breach }
 
-// A day of the chosen calendar that's neither in the old planner's order nor in a better kept one.
+// A day of the chosen calendar whose route is neither the planned one nor a better kept row.
 pub data ReorderedDay { day: Day }
 
 // The search moved too many settled sites, or made one overdue.
@@ -46,11 +46,12 @@ pub fn Plan.new(practice: Practice, effort: Int, keep: Keep? = none) -> Plan {
 
   // **The daily ordering is kept,** except where a kept row is better.
   claim if succeeds and keep is none {
-    every route in result.days { is_in_driving_order(practice, route) }
+    every route in result.days { is_planned_route(practice, route) }
   }
 
   claim if succeeds and keep is not none {
-    is_ordered(practice, keep, result.old_days) and is_ordered(practice, keep, result.days)
+    has_driven_routes(practice, keep, result.old_days)
+      and has_driven_routes(practice, keep, result.days)
   }
 
   claim if succeeds and keep is some(given) {

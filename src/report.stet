@@ -85,7 +85,7 @@ spec fn shows_comparison(rows: [List<Text>], plan: Plan) -> Bool {
     )
 }
 
-spec fn moved_sites(plan: Plan, end: Int) -> [Int] {
+spec fn sites_with_new_days(plan: Plan, end: Int) -> [Int] {
   range_list(0, end).filter(place => {
     0 <= place < plan.practice.sites.size and has_moved(plan.old_days, plan.days, place)
   })
@@ -100,7 +100,7 @@ spec fn names_site(line: Str, practice: Practice, place: Int) -> Bool {
 
 // **The list names every site whose days changed, and no other.** The dropped names follow.
 spec fn shows_changes(rows: [List<Text>], plan: Plan, dropped: [Text]) -> Bool {
-  moved = moved_sites(plan, plan.practice.sites.size)
+  moved = sites_with_new_days(plan, plan.practice.sites.size)
   if moved.is_empty() and dropped.is_empty() {
     return rows.size == 1 and rows[0].size == 1 and rows[0][0] == "No site's days change."
   }

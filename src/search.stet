@@ -70,14 +70,14 @@ type Search {
   choices: List<List<Pattern>>,       // for each site
   // for each site that may move, the nearest ones that may, starting with itself
   neighborhoods: List<List<Place>>,
-  // the old planner's answers, by their sorted stops
-  known_routes: Map<List<Place>, Route> = Map(),
+  // the planned routes so far, by their sorted stops
+  planned_routes: Map<List<Place>, Route> = Map(),
   rng: Rng = random.new(1),
   // since the last stage ended, so the first stage also pays for mending the old calendar
   effort_spent: Int = 0,
 }
 
-// A calendar that the search has reached, with each day in order.
+// A calendar that the search has reached, with each day's driven route.
 data Candidate { draft: Draft, cost: Cost, settled_moves: Int }
 
 fn Candidate.is_better_than(self, other: Candidate) -> Bool {
@@ -85,7 +85,7 @@ fn Candidate.is_better_than(self, other: Candidate) -> Bool {
 }
 
 // Returns the best calendar that it finds, starting from the old one. Every site gets an acceptable
-// pattern, and every day is in driving order, but some days may still be too long or have a clash.
+// pattern, and every day its driven route, but some days may still be too long or have a clash.
 // With a kept calendar, its limit on moves holds, and no settled site is made overdue.
 pub fn improve(
   practice: Practice,
@@ -176,7 +176,7 @@ fn average_trip(practice: Practice) -> Int {
 }
 
 fn Search.candidate(self, take draft: Draft, cost: Cost) -> Candidate {
-  settled_moves = @moved_sites(draft).size
+  settled_moves = @moved_settled_sites(draft).size
   Candidate { draft, cost, settled_moves }
 }
 
@@ -201,7 +201,7 @@ fn Search.run_round(edit self, current: Draft, limit: Cost) -> Candidate? {
     @move_by_chance(edit draft, picked[0])
     @move_sites(edit draft, picked[1..])
   } else {
-    // Putting days in order is slow, so it's only done if the estimate says that it's worth it.
+    // Finding the driven routes is slow, so it's only done if the estimates are within the limit.
     @move_sites(edit draft, picked)
     if draft.cost(@practice) > limit { return none }
   }
@@ -252,7 +252,7 @@ fn Search.pick_from_one_day(edit self, draft: Draft) -> List<Place> {
 fn Search.pick_within_limit(edit self, edit draft: Draft) -> List<Place> {
   is_from_one_day = @tactics.picks_from_one_day and @rng.chance(one_day_chance)
   var picked = if is_from_one_day { @pick_from_one_day(draft) } else { @pick_sites(draft) }
-  moved = @moved_sites(draft)
+  moved = @moved_settled_sites(draft)
   unmoved = picked.filter(place => @settled_days.has(place) and not moved.has(place))
   excess = moved.size + unmoved.size - @move_limit
   if excess <= 0 { return picked }
@@ -267,7 +267,7 @@ fn Search.pick_within_limit(edit self, edit draft: Draft) -> List<Place> {
 }
 
 // The settled sites that aren't on their old days.
-fn Search.moved_sites(self, draft: Draft) -> List<Place> {
+fn Search.moved_settled_sites(self, draft: Draft) -> List<Place> {
   @settled_days.keys()
     .filter(place => @settled_days[place].any(day => not draft.days[day].has(place)))
 }
@@ -276,7 +276,7 @@ fn Search.moved_sites(self, draft: Draft) -> List<Place> {
 fn Search.without_needless_moves(edit self, start: Draft) -> Draft {
   var best = start
   loop {
-    moved = @moved_sites(best)
+    moved = @moved_settled_sites(best)
     for place in moved {
       var draft = best
       draft.move(@practice, place, @settled_days[place])
@@ -284,7 +284,7 @@ fn Search.without_needless_moves(edit self, start: Draft) -> Draft {
       if draft.cost(@practice) <= best.cost(@practice) { best = draft }
     }
 
-    if @moved_sites(best) == moved { return best }
+    if @moved_settled_sites(best) == moved { return best }
   }
 }
 
@@ -318,20 +318,21 @@ fn Search.move_sites(edit self, edit draft: Draft, take places: List<Place>) {
   }
 }
 
+// Replaces the estimate of each day that changed with its driven route.
 fn Search.order_changed_days(edit self, edit draft: Draft, before: Draft) {
   for day in 0..month_days {
     if draft.days[day] == before.days[day] { continue }
-    planned = @ordered(draft.days[day])
-    draft.set_route(day, ordering.choose(@practice, @keep, day, planned))
+    planned = @cached_planned_route(draft.days[day])
+    draft.set_route(day, ordering.choose_route(@practice, @keep, day, planned))
   }
 }
 
-fn Search.ordered(edit self, stops: [Place]) -> Route {
+fn Search.cached_planned_route(edit self, stops: [Place]) -> Route {
   sorted = stops.sorted()
-  if @known_routes.get(sorted) is some(route) { return route }
+  if @planned_routes.get(sorted) is some(route) { return route }
 
   @effort_spent += stops.size * stops.size
-  route = old_planner.order_day(@practice, sorted)
-  @known_routes[sorted] = route
+  route = old_planner.planned_route(@practice, sorted)
+  @planned_routes[sorted] = route
   route
 }

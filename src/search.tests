@@ -64,7 +64,7 @@ test "the search keeps the rules and the old ordering, and adds no driving" (pon
   old_days = old_planner.old_calendar(practice)
   days = improve(practice, old_days, effort: 3000)
   expect rules.find_breach(practice, days) is none
-  for route in days { expect route == old_planner.order_day(practice, route) }
+  for route in days { expect route == old_planner.planned_route(practice, route) }
   if rules.find_breach(practice, old_days) is none {
     expect calendar.driving(practice, days) <= calendar.driving(practice, old_days)
   }
