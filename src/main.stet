@@ -116,8 +116,9 @@ fn search_failure(practice: Practice, best: NoValidCalendar, keep: Keep?) -> Fai
   reason = report.breach_text(practice, best.days, best.breach)
   goal = match best.breach {
     :long_day(_) => "fits the working day"
-    :several_first_stops(_) => "suits the first stops"
-    :clean_after_quarantined(day) if has_quarantined_first_stop(practice, best.days[day]) => {
+    :bad_order(_, :several_first_stops) => "suits the first stops"
+    :bad_order(day, :clean_after_quarantined)
+        if has_quarantined_first_stop(practice, best.days[day]) => {
       "suits the first stops"
     }
     else => return check_failure(reason)

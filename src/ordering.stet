@@ -56,7 +56,7 @@ pub fn choose_route(practice: Practice, keep: Keep?, day: Day, take planned: Rou
   some(given) = keep else return planned
   row = given.calendar.days[day]
   is_better = row.size == planned.size
-    and rules.order_breach(practice, row, day) is none
+    and rules.order_fault(practice, row) is none
     and route_driving(practice, row) < route_driving(practice, planned)
     and row.sorted() == planned.sorted()
   if is_better { row } else { planned }

@@ -31,7 +31,10 @@ test "there's no plan if the old planner puts a clean site after a quarantined o
     List.filled_by(28, day => copy stops[..if day == 0 { 2 } else { 0 }])
   )
   OldPlanner.order_day.answer_next(stops)
-  expect Plan(practice, effort: 0) fails NoValidCalendar { breach: :clean_after_quarantined(0), .. }
+  expect Plan(practice, effort: 0) fails NoValidCalendar {
+    breach: :bad_order(0, :clean_after_quarantined),
+    ..,
+  }
 }
 
 type FewPonds = List<Pond> where it.size <= 10

@@ -9,7 +9,7 @@ import ./month { Day, month_days, weekday }
 import ./moves { has_moved, visit_days }
 import ./plan { Plan }
 import ./practice { Place, Practice }
-import ./rules { Breach, is_valid }
+import ./rules { Breach, OrderFault, is_valid }
 
 // What the vet should read. These are written apart from the code below, which is proved to match.
 spec fn spelled_time(minutes: Int) -> [u8] {
@@ -273,12 +273,16 @@ pub fn plan_text(plan: Plan) -> Text {
   "{days}\n{totals}{remark(plan)}{phone_list(plan)}"
 }
 
+table fault_text(fault: OrderFault) -> Str {
+  :unknown_site            => "a site that doesn't exist"
+  :several_first_stops     => "more than one first stop"
+  :late_first_stop         => "a first stop after another site"
+  :clean_after_quarantined => "a clean site after a quarantined one"
+}
+
 pub fn breach_text(practice: Practice, days: Calendar, breach: Breach) -> Text {
   text = match breach {
-    :unknown_site(day) => "{day_name(day)} has a site that doesn't exist"
-    :several_first_stops(day) => "{day_name(day)} has more than one first stop"
-    :late_first_stop(day) => "{day_name(day)} has a first stop after another site"
-    :clean_after_quarantined(day) => "{day_name(day)} has a clean site after a quarantined one"
+    :bad_order(day, fault) => "{day_name(day)} has {fault_text(fault)}"
     :day_off(day) => "{day_name(day)} is a day off"
     :long_day(day) => {
       excess = hours(day_length(practice, days[day]) - practice.day_minutes)

@@ -40,10 +40,13 @@ test "each breach is told with its day or its site" {
   practice = practice_of([site(:monthly, 300), site(:monthly, 10, quarantined: true)])
   days = calendar_of([[27], [27]])
   told: List<(Breach, Text)> = [
-    (:unknown_site(0), "Week 1 Mon has a site that doesn't exist"),
-    (:several_first_stops(1), "Week 1 Tue has more than one first stop"),
-    (:late_first_stop(2), "Week 1 Wed has a first stop after another site"),
-    (:clean_after_quarantined(8), "Week 2 Tue has a clean site after a quarantined one"),
+    (:bad_order(0, :unknown_site), "Week 1 Mon has a site that doesn't exist"),
+    (:bad_order(1, :several_first_stops), "Week 1 Tue has more than one first stop"),
+    (:bad_order(2, :late_first_stop), "Week 1 Wed has a first stop after another site"),
+    (
+      :bad_order(8, :clean_after_quarantined),
+      "Week 2 Tue has a clean site after a quarantined one",
+    ),
     (:day_off(19), "Week 3 Sat is a day off"),
     (:long_day(27), "Week 4 Sun is 3h 00m too long, with Pond 0 > Pond 1 [Q]"),
     (:wrong_visit_count(0), "Pond 0 has the wrong number of visits"),

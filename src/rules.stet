@@ -141,11 +141,11 @@ proof fn visits_keep_coming(
   }
 }
 
+// What can be wrong with the order of a route's stops, whatever its day.
+pub type OrderFault = unknown_site | several_first_stops | late_first_stop | clean_after_quarantined
+
 pub type Breach =
-  | unknown_site(Day)
-  | several_first_stops(Day)
-  | late_first_stop(Day)
-  | clean_after_quarantined(Day)
+  | bad_order(Day, OrderFault)
   | day_off(Day)
   | long_day(Day)
   | wrong_visit_count(Place)
@@ -163,13 +163,13 @@ pub fn find_breach(practice: Practice, days: Calendar) -> Breach? {
   }
 
   // A day that's named for its first stops is the earliest that has more than one.
-  claim if result is some(:several_first_stops(day)) {
+  claim if result is some(:bad_order(day, :several_first_stops)) {
     has_several_first_stops(practice, days[day])
       and every earlier in 0..day { not has_several_first_stops(practice, days[earlier]) }
   }
 
   for day in 0..month_days {
-    if order_breach(practice, days[day], day) is some(breach) { return breach }
+    if order_fault(practice, days[day]) is some(fault) { return :bad_order(day, fault) }
     if not days[day].is_empty() and not practice.works_on(day) { return :day_off(day) }
   }
 
@@ -184,21 +184,19 @@ pub fn find_breach(practice: Practice, days: Calendar) -> Breach? {
   none
 }
 
-// Returns a rule that the order of a day's stops breaks.
-pub fn order_breach(practice: Practice, route: [Place], day: Day) -> Breach? {
+// Returns none if the order is safe.
+pub fn order_fault(practice: Practice, route: [Place]) -> OrderFault? {
   claim (result is none) == is_safe_order(practice, route)
-  claim result is not some(:long_day(_))
-  claim (result is some(:several_first_stops(_))) == has_several_first_stops(practice, route)
-  claim if result is some(:several_first_stops(named)) { named == day }
+  claim (result is some(:several_first_stops)) == has_several_first_stops(practice, route)
 
   first_stops = route.count(stop => practice.sites.get(stop) is some(site) and site.first_stop)
-  if first_stops > 1 { return :several_first_stops(day) }
+  if first_stops > 1 { return :several_first_stops }
 
   var is_contaminated = false
   for at, stop in route {
-    site = practice.sites.get(stop) else return :unknown_site(day)
-    if site.first_stop and at > 0 { return :late_first_stop(day) }
-    if is_contaminated and not site.quarantined { return :clean_after_quarantined(day) }
+    site = practice.sites.get(stop) else return :unknown_site
+    if site.first_stop and at > 0 { return :late_first_stop }
+    if is_contaminated and not site.quarantined { return :clean_after_quarantined }
     is_contaminated = site.quarantined
   }
 

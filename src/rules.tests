@@ -39,19 +39,21 @@ test "two visits on one day don't make up a site's number" {
 test "no clean site follows a quarantined one on the same day" {
   practice =
     practice_of([site(:monthly, 1), site(:monthly, 2, quarantined: true), site(:monthly, 3)])
-  expect find_breach(practice, calendar_of([[1], [1], [1]])) == :clean_after_quarantined(1)
+  expect find_breach(practice, calendar_of([[1], [1], [1]]))
+    == :bad_order(1, :clean_after_quarantined)
   expect find_breach(practice, calendar_of([[1], [1], [2]])) is none
 }
 
 test "a first stop has to be first" {
   practice = practice_of([site(:monthly, 1), first_stop(site(:monthly, 2)), site(:monthly, 3)])
-  expect find_breach(practice, calendar_of([[1], [1], [1]])) == :late_first_stop(1)
+  expect find_breach(practice, calendar_of([[1], [1], [1]])) == :bad_order(1, :late_first_stop)
   expect find_breach(practice, calendar_of([[0], [1], [1]])) is none
 }
 
 test "two first stops can't share a day, and the earliest such day is named" {
   practice = practice_of(List.filled(5, first_stop(site(:monthly, 1))))
-  expect find_breach(practice, calendar_of([[9], [9], [9], [2], [2]])) == :several_first_stops(2)
+  expect find_breach(practice, calendar_of([[9], [9], [9], [2], [2]]))
+    == :bad_order(2, :several_first_stops)
   expect find_breach(practice, calendar_of([[0], [1], [2], [3], [4]])) is none
 }
 
@@ -59,7 +61,8 @@ test "a quarantined first stop can only be followed by quarantined sites" {
   sick = site(:monthly, 1, quarantined: true)
   practice = practice_of([first_stop(sick), sick, site(:monthly, 2)])
   expect find_breach(practice, calendar_of([[1], [1], [2]])) is none
-  expect find_breach(practice, calendar_of([[1], [2], [1]])) == :clean_after_quarantined(1)
+  expect find_breach(practice, calendar_of([[1], [2], [1]]))
+    == :bad_order(1, :clean_after_quarantined)
 }
 
 test "a day may be full, but not too long" {
@@ -78,5 +81,6 @@ test "days off stay free" {
 }
 
 test "only the practice's sites are visited" {
-  expect find_breach(practice_of([site(:monthly, 5)]), calendar_of([[0], [1]])) == :unknown_site(1)
+  expect find_breach(practice_of([site(:monthly, 5)]), calendar_of([[0], [1]]))
+    == :bad_order(1, :unknown_site)
 }
