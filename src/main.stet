@@ -4,7 +4,6 @@ import glue
 import io
 import json
 import system
-import ./calendar { Route }
 import ./kept { BadRow, Keep, KeptCalendar, NoRows }
 import ./moves { MoveLimit }
 import ./old_planner { WrongAnswer }
@@ -31,7 +30,7 @@ data Failure { exit_code: u8, message: Text }
 
 const no_calendar: u8 = 1
 const bad_input: u8 = 2
-const planner_failed: u8 = 3
+const internal_fault: u8 = 3  // The old planner failed, or a calendar failed its check.
 const output_lost: u8 = 4
 
 // **What's printed is a plan for the file that was named,** and nothing else prints a calendar.
@@ -102,59 +101,20 @@ fn read_kept(practice: Practice, file: cli.File) -> KeptCalendar {
   }
 }
 
-fn planner_failure(reason: Str) -> Failure {
-  Failure { exit_code: planner_failed, message: "the old planner failed: {reason}" }
-}
-
-fn check_failure(reason: Str) -> Failure {
-  Failure { exit_code: planner_failed, message: "the calendar failed its check: {reason}" }
-}
-
-// The search only knowingly makes a day too long, or gives a first stop company that it can't have.
-// Any other breach is a fault.
-fn search_failure(practice: Practice, best: NoValidCalendar, keep: Keep?) -> Failure {
-  reason = report.breach_text(practice, best.days, best.breach)
-  goal = match best.breach {
-    :long_day(_) => "fits the working day"
-    :bad_order(_, :several_first_stops) => "suits the first stops"
-    :bad_order(day, :clean_after_quarantined)
-        if has_quarantined_first_stop(practice, best.days[day]) => {
-      "suits the first stops"
-    }
-    else => return check_failure(reason)
-  }
-
-  advice = keep.map(given => ". {advice_on_moves(practice, given)}") else ""
-  Failure {
-    exit_code: no_calendar,
-    message: "found no calendar that {goal}. In the best one, {reason}{advice}",
-  }
-}
-
-fn advice_on_moves(practice: Practice, keep: Keep) -> Text {
-  limit = keep.move_limit
-  settled = moves.settled_count(practice, keep.calendar.days)
-  more = "That's with --moves {limit}, and more"
-  if limit < min(settled, moves.highest_limit) { return "{more} may help" }
-  if settled == 0 { return "{more} won't help" }
-  "{more} won't help. No settled site may be made overdue, so try taking one out of the kept calendar"
-}
-
-fn has_quarantined_first_stop(practice: Practice, route: Route) -> Bool {
-  route.any(stop => practice.sites[stop].first_stop and practice.sites[stop].quarantined)
-}
-
 fn make_plan(practice: Practice, effort: Effort, keep: Keep?) -> Plan {
   Plan(practice, effort * search.usual_effort, keep) catch e {
-    fail match e {
-      glue.LibraryError(error) => planner_failure(error.message)
-      WrongAnswer(answer) => planner_failure(answer.message)
-      NoValidCalendar(best) => search_failure(practice, best, keep)
-      ForbiddenMove(_) => check_failure("it moves too many settled sites, or makes one overdue")
-      ReorderedDay(reordered) => {
-        check_failure("{report.day_name(reordered.day)} isn't in the old planner's order")
+    message = match e {
+      NoValidCalendar(best) if report.not_found_text(practice, best, keep) is some(text) => {
+        fail Failure { exit_code: no_calendar, message: text }
       }
+      NoValidCalendar(best) => report.broken_rule_text(practice, best)
+      ForbiddenMove(_) => report.forbidden_move_text()
+      ReorderedDay(reordered) => report.reordered_day_text(reordered.day)
+      glue.LibraryError(error) => report.planner_error_text(error.message)
+      WrongAnswer(answer) => report.planner_error_text(answer.message)
     }
+
+    fail Failure { exit_code: internal_fault, message }
   }
 }
 

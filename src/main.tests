@@ -1,6 +1,5 @@
 // These tests run the real main, with a fake disk.
 import system { FakeDisk, FakeEnv, FakeLog, FakeStdout }
-import ./helpers { calendar_of, practice_of, site }
 import ./old_planner { OldPlanner }
 
 with Env = FakeEnv.new(),
@@ -791,13 +790,6 @@ test "more moves are suggested just when the limit holds back a settled site" {
 
   [line] = Log.lines else panic("expected one message")
   expect line.ends_with(". That's with --moves {limit}, and {advice}")
-}
-
-test "more moves won't help at the highest limit, even if more sites than that are settled" {
-  practice = practice_of(List.filled(1001, site(:monthly, 10)))
-  calendar = KeptCalendar { days: calendar_of(List.filled(1001, [0])), dropped: [] }
-  expect advice_on_moves(practice, Keep { calendar, move_limit: 999 }).ends_with("more may help")
-  expect advice_on_moves(practice, Keep { calendar, move_limit: 1000 }).ends_with(wont_help)
 }
 
 // This follows README.md's advice for an overdue site.

@@ -5,9 +5,10 @@ import ./calendar {
   Calendar, Route, day_length, driving, exact_day_length, exact_driving, exact_route_driving,
   route_driving,
 }
+import ./kept { Keep }
 import ./month { Day, month_days, weekday }
 import ./moves { has_moved, visit_days }
-import ./plan { Plan }
+import ./plan { NoValidCalendar, Plan }
 import ./practice { Place, Practice }
 import ./rules { Breach, OrderFault, is_valid }
 
@@ -119,7 +120,7 @@ fn hours(minutes: Int) -> Text {
   "{minutes / 60}h {(minutes % 60).zero_pad(2)}m"
 }
 
-pub fn day_name(day: Day) -> Text {
+fn day_name(day: Day) -> Text {
   claim result.bytes == spelled_day(day)
 
   "Week {day / 7 + 1} {weekday(day).title}"
@@ -280,7 +281,7 @@ table fault_text(fault: OrderFault) -> Str {
   :clean_after_quarantined => "a clean site after a quarantined one"
 }
 
-pub fn breach_text(practice: Practice, days: Calendar, breach: Breach) -> Text {
+fn breach_text(practice: Practice, days: Calendar, breach: Breach) -> Text {
   text = match breach {
     :bad_order(day, fault) => "{day_name(day)} has {fault_text(fault)}"
     :day_off(day) => "{day_name(day)} is a day off"
@@ -294,3 +295,50 @@ pub fn breach_text(practice: Practice, days: Calendar, breach: Breach) -> Text {
 
   printf.replace_control_chars(text)
 }
+
+// Says why the search found no calendar. The search only knowingly makes a day too long, or gives
+// a first stop company that it can't have. Any other breach is a fault, for which this returns
+// none.
+pub fn not_found_text(practice: Practice, best: NoValidCalendar, keep: Keep?) -> Text? {
+  goal = match best.breach {
+    :long_day(_) => "fits the working day"
+    :bad_order(_, :several_first_stops) => "suits the first stops"
+    :bad_order(day, :clean_after_quarantined) => {
+      if not has_quarantined_first_stop(practice, best.days[day]) { return none }
+      "suits the first stops"
+    }
+    else => return none
+  }
+
+  reason = breach_text(practice, best.days, best.breach)
+  text = "found no calendar that {goal}. In the best one, {reason}"
+  some(given) = keep else return text
+  "{text}. That's with --moves {given.move_limit}, and {advice_on_moves(practice, given)}"
+}
+
+fn has_quarantined_first_stop(practice: Practice, route: Route) -> Bool {
+  route.any(stop => practice.sites[stop].first_stop and practice.sites[stop].quarantined)
+}
+
+fn advice_on_moves(practice: Practice, keep: Keep) -> Str {
+  settled = moves.settled_count(practice, keep.calendar.days)
+  if keep.move_limit < min(settled, moves.highest_limit) { return "more may help" }
+  if settled == 0 { return "more won't help" }
+  "more won't help. No settled site may be made overdue, so try taking one out of the kept calendar"
+}
+
+pub fn broken_rule_text(practice: Practice, best: NoValidCalendar) -> Text {
+  failed_check_text(breach_text(practice, best.days, best.breach))
+}
+
+pub fn forbidden_move_text() -> Text {
+  failed_check_text("it moves too many settled sites, or makes one overdue")
+}
+
+pub fn reordered_day_text(day: Day) -> Text {
+  failed_check_text("{day_name(day)} isn't in the old planner's order")
+}
+
+fn failed_check_text(reason: Str) -> Text { "the calendar failed its check: {reason}" }
+
+pub fn planner_error_text(reason: Str) -> Text { "the old planner failed: {reason}" }

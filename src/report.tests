@@ -55,6 +55,14 @@ test "each breach is told with its day or its site" {
   for (breach, text) in told { expect breach_text(practice, days, breach) == text }
 }
 
+test "more moves won't help at the highest limit, even if more sites than that are settled" {
+  practice = practice_of(List.filled(1001, site(:monthly, 10)))
+  days = calendar_of(List.filled(1001, [0]))
+  expect advice_on_moves(practice, keeping(days, 999)) == "more may help"
+  expect advice_on_moves(practice, keeping(days, 1000))
+    == "more won't help. No settled site may be made overdue, so try taking one out of the kept calendar"
+}
+
 type FewPonds = List<Pond> where it.size <= 8
 type Week = List<Weekday> where 1 <= it.size <= 7
 
