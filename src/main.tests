@@ -1,31 +1,22 @@
-// These tests run the real main, with a fake disk.
-import system { FakeDisk, FakeEnv, FakeLog, FakeStdout }
+// Tests of the whole command.
 import ./old_planner { OldPlanner }
 
-with Env = FakeEnv.new(),
-  Fs, Disk = FakeDisk.new(),
-  Log = FakeLog.new(),
-  Stdout, Console = FakeStdout.new()
+with main
+
+const weekdays: List<Text> = ["mon", "tue", "wed", "thu", "fri"]
 
 // Two distant neighbors, and a pond near home.
-const valley = """
-  \{"home": \{"lat": 0, "lon": 0}, "speed_kmh": 60, "day_minutes": 480, "workdays": ["tue", "thu"],
-   "sites": [
-    \{"name": "Mill Pond", "at": \{"lat": 0, "lon": -0.1}, "visits": "weekly", "minutes": 30},
-    \{"name": "Far Hatchery", "at": \{"lat": 0, "lon": 1}, "visits": "twice_monthly", "minutes": 60,
-      "quarantined": true},
-    \{"name": "Far Lake", "at": \{"lat": 0, "lon": 1.1}, "visits": "monthly", "minutes": 45}
-  ]}
-  """
-
-fn run_on(source: Str) -> u8 {
-  Fs.files["practice.json"] = copy source.bytes
-  Env.arguments = ["practice.json"]
-  main()
+fn valley(day_minutes: Int = 480) -> Text {
+  farms: List<Text> = [
+    farm("Mill Pond", 0.0, -0.1, "weekly"),
+    farm("Far Hatchery", 0.0, 1.0, "twice_monthly", minutes: 60, quarantined: true),
+    farm("Far Lake", 0.0, 1.1, minutes: 45),
+  ]
+  practice_file(farms, ["tue", "thu"], day_minutes)
 }
 
 test "the new calendar is printed, and compared with the old" {
-  expect run_on(valley) == 0
+  expect run_on(valley()) == 0
   expect Stdout.out == """
     Day         Driving  Length  Visits in order ([Q] is quarantined)
     Week 1 Thu   0h 24m  0h 54m  Mill Pond
@@ -41,7 +32,7 @@ test "the new calendar is printed, and compared with the old" {
 }
 
 test "the old calendar is kept if no two sites can share a day" {
-  expect run_on(valley.replace("480", "300")) == 0
+  expect run_on(valley(day_minutes: 300)) == 0
   expect Stdout.out.ends_with("""
     Old driving  13h 10m  on 7 days
     New driving  13h 10m  on 7 days
@@ -54,7 +45,7 @@ test "the old calendar is kept if no two sites can share a day" {
 test "an old calendar that isn't valid is named as such, and may have less driving" {
   days: List<List<Int>> = List.filled(28, List<Int>())
   OldPlanner.choose_days.answer_next(days)
-  expect run_on(valley) == 0
+  expect run_on(valley()) == 0
   expect Stdout.out.ends_with("""
     Old driving  0h 00m  on 0 days
     New driving  9h 25m  on 4 days
@@ -65,10 +56,10 @@ test "an old calendar that isn't valid is named as such, and may have less drivi
 }
 
 test "a site that can't be seen within a working day is named" {
-  expect run_on(valley.replace("480", "290")) == 1 and Stdout.out == ""
-  [line] = Log.lines else panic("expected one message")
-  expect line.starts_with("fish-vet: found no calendar that fits the working day. In the best one,")
-  expect line.ends_with("is 0h 01m too long, with Far Lake")
+  expect run_on(valley(day_minutes: 290)) == 1 and Stdout.out == ""
+  expect only_message()
+    .starts_with("fish-vet: found no calendar that fits the working day. In the best one,")
+  expect only_message().ends_with("is 0h 01m too long, with Far Lake")
 }
 
 test "a site that's far out of reach is named, even if an earlier day is a little too long" {
@@ -78,75 +69,67 @@ test "a site that's far out of reach is named, even if an earlier day is a littl
   OldPlanner.choose_days.answer_next(days)
 
   // Near's day takes 142 minutes, and Far's longitude has a digit too many.
-  expect run_on(one_road.replace("480", "140").replace(`"lon": 1}`, `"lon": 10}`)) == 1
-  [line] = Log.lines else panic("expected one message")
-  expect line.ends_with("Week 1 Tue is 35h 14m too long, with Far")
+  practice =
+    practice_file([farm("Near", 0.0, 0.5), farm("Far", 0.0, 10.0)], weekdays, day_minutes: 140)
+  expect run_on(practice) == 1
+  expect only_message().ends_with("Week 1 Tue is 35h 14m too long, with Far")
 }
 
 test "an effort that's out of range is refused" {
-  Env.arguments = ["--effort", each("0", "1001"), "practice.json"]
-  expect main() == 2 and Log.lines.any(line => line.contains("--effort"))
+  expect run_with(["--effort", each("0", "1001"), "practice.json"]) == 2
+    and Log.lines.any(line => line.contains("--effort"))
 }
 
 test "a missing file is reported" {
-  Env.arguments = ["missing.json"]
-  expect main() == 2
+  expect run_with(["missing.json"]) == 2
   expect Log.lines == [`fish-vet: "missing.json": no such file or folder`]
 }
 
 test "a mistake in the file is reported with its place" {
-  expect run_on(valley.replace("45", "0")) == 2 and Stdout.out == ""
+  expect run_on(valley().replace(`"minutes": 45`, `"minutes": 0`)) == 2 and Stdout.out == ""
   expect Log.lines == [`fish-vet: practice.json: "sites[2].minutes": must be 1 to 1440`]
 }
 
 test "a repeated name is reported" {
-  expect run_on(valley.replace("Far Lake", "Mill Pond")) == 2
+  expect run_on(valley().replace("Far Lake", "Mill Pond")) == 2
   expect Log.lines == ["fish-vet: practice.json: two sites are named Mill Pond"]
 }
 
 test "a name that's repeated with a hidden direction mark is reported" {
-  expect run_on(valley.replace("Far Lake", `Mill Pond\u200e`)) == 2 and Stdout.out == ""
-  expect Log.lines.size == 1 and Log.lines[0].contains("two sites are named Mill Pond")
+  expect run_on(valley().replace("Far Lake", `Mill Pond\u200e`)) == 2 and Stdout.out == ""
+  expect only_message().contains("two sites are named Mill Pond")
 }
 
 test "a name that would be printed as nothing is blank" {
-  expect run_on(valley.replace("Far Lake", `\u200e`)) == 2 and Stdout.out == ""
+  expect run_on(valley().replace("Far Lake", `\u200e`)) == 2 and Stdout.out == ""
   expect Log.lines == [`fish-vet: practice.json: "sites[2].name": can't be blank`]
 }
 
 test "a clean site can't be named as if it were quarantined" {
-  expect run_on(valley.replace("Mill Pond", "Mill Pond [Q]")) == 2 and Stdout.out == ""
+  expect run_on(valley().replace("Mill Pond", "Mill Pond [Q]")) == 2 and Stdout.out == ""
   expect Log.lines == [
     `fish-vet: practice.json: "sites[0].name": can't have [Q] in it, which marks a quarantined site`,
   ]
 }
 
 test "one site can't be named as if it were two stops" {
-  expect run_on(valley.replace("Far Lake", "Far Lake > Dam")) == 2 and Stdout.out == ""
+  expect run_on(valley().replace("Far Lake", "Far Lake > Dam")) == 2 and Stdout.out == ""
   expect Log.lines == [
     `fish-vet: practice.json: "sites[2].name": can't have > as a word, which separates two stops`,
   ]
 }
 
 test "a name can't put control characters in the calendar" {
-  expect run_on(valley.replace("Far Lake", `Far\u001b[2J\nLake`)) == 0
+  expect run_on(valley().replace("Far Lake", `Far\u001b[2J\nLake`)) == 0
   expect Stdout.out.contains("Far\u{fffd}[2J\u{fffd}Lake")
 }
 
 test "a wrong answer from the old planner is reported" {
   OldPlanner.order_day.answer_next([])
-  expect run_on(valley) == 3 and Stdout.out == ""
+  expect run_on(valley()) == 3 and Stdout.out == ""
   expect Log.lines
     == ["fish-vet: the old planner failed: it changed a day's stops while ordering them"]
 }
-
-// Two clean sites on the same road.
-const one_road = """
-  \{"home": \{"lat": 0, "lon": 0}, "speed_kmh": 60, "day_minutes": 480, "sites": [
-    \{"name": "Near", "at": \{"lat": 0, "lon": 0.5}, "visits": "monthly", "minutes": 30},
-    \{"name": "Far", "at": \{"lat": 0, "lon": 1}, "visits": "monthly", "minutes": 30}
-  ]}
-  """
 
 // Has the old planner put both sites on one day, and answer once with Far before Near.
 fn visit_far_first(day: Int) {
@@ -158,14 +141,17 @@ fn visit_far_first(day: Int) {
 
 test "a valid calendar isn't printed if the old planner would order one of its days differently" {
   visit_far_first(day: 9)
-  expect run_on(one_road) == 3 and Stdout.out == ""
+  practice = practice_file([farm("Near", 0.0, 0.5), farm("Far", 0.0, 1.0)], weekdays)
+  expect run_on(practice) == 3 and Stdout.out == ""
   expect Log.lines
     == ["fish-vet: the calendar failed its check: Week 2 Wed isn't in the old planner's order"]
 }
 
 test "a calendar with a clean site after a quarantined one isn't printed" {
   visit_far_first(day: 9)
-  expect run_on(one_road.replace(`"Far",`, `"Far", "quarantined": true,`)) == 3 and Stdout.out == ""
+  practice =
+    practice_file([farm("Near", 0.0, 0.5), farm("Far", 0.0, 1.0, quarantined: true)], weekdays)
+  expect run_on(practice) == 3 and Stdout.out == ""
   expect Log.lines == [
     "fish-vet: the calendar failed its check: Week 2 Wed has a clean site after a quarantined one",
   ]
@@ -173,8 +159,9 @@ test "a calendar with a clean site after a quarantined one isn't printed" {
 
 test "a vet who works one day a week has every visit printed on it" {
   (workday, printed) = each(("sat", "Sat"), ("sun", "Sun"))
-  weekly = one_road.replace("monthly", "weekly")
-  expect run_on(weekly.replace(`"sites"`, "\"workdays\": [\"{workday}\"], \"sites\"")) == 0
+  practice =
+    practice_file([farm("Near", 0.0, 0.5, "weekly"), farm("Far", 0.0, 1.0, "weekly")], [workday])
+  expect run_on(practice) == 0
   expect Stdout.out == """
     Day         Driving  Length  Visits in order ([Q] is quarantined)
     Week 1 {printed}   3h 44m  4h 44m  Near > Far
@@ -190,39 +177,8 @@ test "a vet who works one day a week has every visit printed on it" {
     """
 }
 
-// A practice at the equator, whose sites are given by `farm`.
-fn farms(entries: [Text], workdays: Str = `"mon", "tue"`) -> Text {
-  """
-    \{"home": \{"lat": 0, "lon": 0}, "speed_kmh": 60, "day_minutes": 480, "workdays": [{workdays}],
-     "sites": [{entries.join(", ")}]}
-    """
-}
-
-fn farm(
-  name: Str,
-  lat: F64,
-  lon: F64,
-  visits: Str = "monthly",
-  minutes: Int = 30,
-  quarantined: Bool = false,
-  first_stop: Bool = false,
-) -> Text {
-  """
-    \{"name": "{name}", "at": \{"lat": {lat}, "lon": {lon}}, "visits": "{visits}",
-     "minutes": {minutes}, "quarantined": {quarantined}, "first_stop": {first_stop}}
-    """
-}
-
-fn run_keeping(source: Str, calendar: Str, moves: Int? = none) -> u8 {
-  Fs.files["practice.json"] = copy source.bytes
-  Fs.files["calendar.txt"] = copy calendar.bytes
-  Env.arguments = ["--keep", "calendar.txt", "practice.json"]
-  if moves is some(limit) { Env.arguments.push("--moves={limit}") }
-  main()
-}
-
 test "a kept printout is ordered by today's quarantines" {
-  practice = farms([
+  practice = practice_file([
     farm("Alder", 0.0, 1.0, quarantined: true),
     farm("Birch", 0.1, 1.1),
     farm("Cedar", 0.25, 1.05, "twice_monthly"),
@@ -257,8 +213,11 @@ test "a kept printout is ordered by today's quarantines" {
 }
 
 test "a new site joins a kept calendar, and a name that's gone is dropped" {
-  practice =
-    farms([farm("Alder", 0.0, 1.0), farm("Birch Coulee", 0.1, -1.1), farm("Cedar", 0.25, 1.05)])
+  practice = practice_file([
+    farm("Alder", 0.0, 1.0),
+    farm("Birch Coulee", 0.1, -1.1),
+    farm("Cedar", 0.25, 1.05),
+  ])
   typed = "My round\nweek 2 tue Old Mill [Q] > ALDER\n  Week 4 Mon  birch  coulee\nWeek 3 Mon Old Mill [Q]\n"
   expect run_keeping(practice, typed) == 0
   expect Stdout.out == """
@@ -278,8 +237,10 @@ test "a new site joins a kept calendar, and a name that's gone is dropped" {
 }
 
 test "a site on a day off moves without counting, and is said to be overdue" {
-  practice =
-    farms([farm("Alder", 0.0, 1.0), farm("Birch", 0.1, 1.1), farm("Dahl", 0.0, -0.5)], `"tue"`)
+  practice = practice_file(
+    [farm("Alder", 0.0, 1.0), farm("Birch", 0.1, 1.1), farm("Dahl", 0.0, -0.5)],
+    ["tue"],
+  )
   expect run_keeping(practice, "Week 1 Mon Alder\nWeek 2 Tue Birch\nWeek 4 Tue Dahl\n") == 0
   expect Stdout.out == """
     Day         Driving  Length  Visits in order ([Q] is quarantined)
@@ -297,7 +258,7 @@ test "a site on a day off moves without counting, and is said to be overdue" {
 }
 
 test "the list follows the practice's order, has no marks, and can't be given control characters" {
-  practice = farms([
+  practice = practice_file([
     farm("Dahl", 0.0, 1.0, "twice_monthly", quarantined: true),
     farm(`Elm\nWeek 1 Mon`, 0.0, 1.0, "twice_monthly", quarantined: true),
     farm("Alder", 0.0, 1.0, "twice_monthly"),
@@ -318,50 +279,51 @@ test "the list follows the practice's order, has no marks, and can't be given co
 }
 
 test "a kept calendar may have none of the practice's sites, or the practice none at all" {
-  entries: List<Text> = [farm("Alder", 0.0, 1.0)]
-  expect run_keeping(farms(entries[..each(0, 1)]), "Week 1 Mon Weir") == 0
+  farms: List<Text> = [farm("Alder", 0.0, 1.0)]
+  expect run_keeping(practice_file(farms[..each(0, 1)]), "Week 1 Mon Weir") == 0
   expect Stdout.out.contains("Old driving  0h 00m  on 0 days")
     and Stdout.out.ends_with("\nDropped Weir\n")
 }
 
 test "a malformed row is reported with its file and line" {
-  practice = farms([farm("Alder", 0.0, 1.0), farm("Birch", 0.1, 1.1)])
+  practice = practice_file([farm("Alder", 0.0, 1.0), farm("Birch", 0.1, 1.1)])
   expect run_keeping(practice, "Week 1 Mon Alder\nWeek 5 Tue Birch\n") == 2 and Stdout.out == ""
   expect Log.lines == ["fish-vet: calendar.txt: line 2: expected Week and a number from 1 to 4"]
 }
 
 test "a kept calendar with no rows is reported" {
-  expect run_keeping(valley, "My round\n") == 2 and Stdout.out == ""
+  expect run_keeping(valley(), "My round\n") == 2 and Stdout.out == ""
   expect Log.lines
     == ["fish-vet: calendar.txt: no line begins with Week, so there's no calendar to keep"]
 }
 
 test "a kept calendar that's missing or isn't UTF-8 is reported" {
-  Fs.files["practice.json"] = copy valley.bytes
+  Fs.files["practice.json"] = valley().into_bytes()
   Fs.files["latin1.txt"] = concat(["Week 1 Tue M", [u8(0xfc)], "hle"])
   name = each("missing.txt", "latin1.txt")
-  Env.arguments = ["--keep", name, "practice.json"]
-  expect main() == 2 and Stdout.out == ""
-  expect Log.lines.size == 1 and Log.lines[0].contains(name)
+  expect run_with(["--keep", name, "practice.json"]) == 2 and Stdout.out == ""
+  expect only_message().contains(name)
 }
 
 test "--moves is refused without --keep, or out of range" {
-  Env.arguments = ["--moves", each("0", "1"), "practice.json"]
-  expect main() == 2 and Log.lines.any(line => line.contains("--moves needs --keep"))
-  expect run_keeping(valley, "Week 1 Tue Far Lake", moves: each(-1, 1001)) == 2 and Stdout.out == ""
+  expect run_with(["--moves", each("0", "1"), "practice.json"]) == 2
+    and Log.lines.any(line => line.contains("--moves needs --keep"))
+  expect run_keeping(valley(), "Week 1 Tue Far Lake", moves: each(-1, 1001)) == 2
+    and Stdout.out == ""
 }
 
-fn three_neighbors(visits: Str) -> Text {
-  farms([
+fn three_neighbors(visits: Str) -> List<Text> {
+  [
     farm("Alder", 0.0, 1.0, visits),
     farm("Birch", 0.1, 1.1, visits),
     farm("Cedar", 0.25, 1.05, visits),
-  ])
+  ]
 }
 
 test "one site moves to join two, however many may move" {
   typed = "Week 1 Mon Cedar\nWeek 1 Tue Alder > Birch\nWeek 3 Mon Cedar\nWeek 3 Tue Alder > Birch\n"
-  expect run_keeping(three_neighbors("twice_monthly"), typed, moves: each(1, 1000)) == 0
+  expect run_keeping(practice_file(three_neighbors("twice_monthly")), typed, moves: each(1, 1000))
+    == 0
   expect Stdout.out == """
     Day         Driving  Length  Visits in order ([Q] is quarantined)
     Week 1 Tue   4h 27m  5h 57m  Alder > Birch > Cedar
@@ -378,7 +340,7 @@ test "one site moves to join two, however many may move" {
 
 test "two sites move to join one that would be overdue if it joined them" {
   typed = "Week 1 Tue Cedar\nWeek 3 Mon Alder > Birch\n"
-  expect run_keeping(three_neighbors("monthly"), typed, moves: 2) == 0
+  expect run_keeping(practice_file(three_neighbors("monthly")), typed, moves: 2) == 0
   expect Stdout.out == """
     Day         Driving  Length  Visits in order ([Q] is quarantined)
     Week 1 Tue   4h 27m  5h 57m  Alder > Birch > Cedar
@@ -394,7 +356,7 @@ test "two sites move to join one that would be overdue if it joined them" {
 }
 
 fn run_with_a_long_day(moves: Int?) -> u8 {
-  practice = farms([
+  practice = practice_file([
     farm("Alder", 0.0, 1.0, minutes: 200),
     farm("Birch", 0.1, 1.1, minutes: 60),
     farm("Cedar", 0.25, 1.05, minutes: 60),
@@ -404,9 +366,10 @@ fn run_with_a_long_day(moves: Int?) -> u8 {
 
 test "a kept day that's too long can't be mended without a move" {
   expect run_with_a_long_day(none) == 1 and Stdout.out == ""
-  [line] = Log.lines else panic("expected one message")
-  expect line.starts_with("fish-vet: found no calendar that fits the working day. In the best one,")
-  expect line.ends_with("too long, with Alder > Birch. That's with --moves 0, and more may help")
+  expect only_message()
+    .starts_with("fish-vet: found no calendar that fits the working day. In the best one,")
+  expect only_message()
+    .ends_with("too long, with Alder > Birch. That's with --moves 0, and more may help")
 }
 
 test "one move mends a kept day that's too long" {
@@ -427,12 +390,12 @@ test "one move mends a kept day that's too long" {
 }
 
 test "a first stop goes to the front, and both calendars' times go by that order" {
-  entries: List<Text> = [
+  farms: List<Text> = [
     farm("Alder", 0.0, 0.3, "weekly"),
     farm("Birch", 0.4, 0.4, "weekly", first_stop: true),
     farm("Cedar", 0.35, 0.0, "weekly"),
   ]
-  expect run_on(farms(entries, `"mon"`)) == 0
+  expect run_on(practice_file(farms, ["mon"])) == 0
   expect Stdout.out == """
     Day         Driving  Length  Visits in order ([Q] is quarantined)
     Week 1 Mon   3h 20m  4h 50m  Birch > Alder > Cedar
@@ -449,7 +412,7 @@ test "a first stop goes to the front, and both calendars' times go by that order
 }
 
 test "a row whose first stop isn't in front gives way to the planned route" {
-  practice = farms([
+  practice = practice_file([
     farm("Alder", 0.0, 0.3),
     farm("Birch", 0.4, 0.4, "twice_monthly", first_stop: true),
     farm("Cedar", 0.35, 0.0),
@@ -474,14 +437,14 @@ test "a row whose first stop isn't in front gives way to the planned route" {
 }
 
 test "one move mends a kept day that its first stop makes too long" {
-  practice = farms([
+  farms: List<Text> = [
     farm("Alder", 0.0, 0.3),
     farm("Birch", 0.4, 0.4, first_stop: true),
     farm("Cedar", 0.35, 0.0),
     farm("Dahl", 0.5, -0.1),
-  ])
+  ]
   typed = "Week 1 Mon Dahl\nWeek 2 Tue Alder > Birch > Cedar\n"
-  expect run_keeping(practice.replace("480", "270"), typed, moves: 1) == 0
+  expect run_keeping(practice_file(farms, day_minutes: 270), typed, moves: 1) == 0
   expect Stdout.out == """
     Day         Driving  Length  Visits in order ([Q] is quarantined)
     Week 1 Mon   1h 57m  2h 57m  Cedar > Dahl
@@ -499,24 +462,23 @@ test "one move mends a kept day that its first stop makes too long" {
 
 test "a first_stop that isn't true or false is refused" {
   value = each(`"yes"`, `"true"`, "1", "0", "null", "[]")
-  practice = farms([farm("Alder", 0.0, 0.3, first_stop: true)])
+  practice = practice_file([farm("Alder", 0.0, 0.3, first_stop: true)])
   expect run_on(practice.replace("true", value)) == 2 and Stdout.out == ""
-  expect Log.lines.size == 1 and Log.lines[0].contains("sites[0].first_stop")
+  expect only_message().contains("sites[0].first_stop")
 }
 
 test "two weekly first stops can't be seen on one day a week" {
-  entries: List<Text> = [
+  farms: List<Text> = [
     farm("Alder", 0.0, 0.3, "weekly", first_stop: true),
     farm("Birch", 0.4, 0.4, "weekly", first_stop: true),
   ]
-  expect run_on(farms(entries, `"mon"`)) == 1 and Stdout.out == ""
-  [line] = Log.lines else panic("expected one message")
-  expect line.starts_with("fish-vet: found no calendar that suits the first stops.")
-  expect line.ends_with(" In the best one, Week 1 Mon has more than one first stop")
+  expect run_on(practice_file(farms, ["mon"])) == 1 and Stdout.out == ""
+  expect only_message().starts_with("fish-vet: found no calendar that suits the first stops.")
+  expect only_message().ends_with(" In the best one, Week 1 Mon has more than one first stop")
 }
 
 fn run_with_two_first_stops(moves: Int?) -> u8 {
-  practice = farms([
+  practice = practice_file([
     farm("Alder", 0.0, 0.5, first_stop: true),
     farm("Birch", 0.3, 0.4, first_stop: true),
     farm("Cedar", 0.35, 0.1),
@@ -526,10 +488,8 @@ fn run_with_two_first_stops(moves: Int?) -> u8 {
 
 test "two settled first stops can't be parted without a move" {
   expect run_with_two_first_stops(none) == 1 and Stdout.out == ""
-  [line] = Log.lines else panic("expected one message")
-  expect line.ends_with(
-    "Week 2 Mon has more than one first stop. That's with --moves 0, and more may help"
-  )
+  expect only_message()
+    .ends_with("Week 2 Mon has more than one first stop. That's with --moves 0, and more may help")
 }
 
 test "one move parts two settled first stops, though it adds driving" {
@@ -550,7 +510,7 @@ test "one move parts two settled first stops, though it adds driving" {
 }
 
 test "a new first stop doesn't join its neighbor, if that's a first stop too" {
-  practice = farms([
+  practice = practice_file([
     farm("Alder", 0.0, 0.5, first_stop: true),
     farm("Birch", 0.3, 0.2),
     farm("Cedar", 0.05, 0.55, first_stop: true),
@@ -581,7 +541,7 @@ fn sick_first_stop(visits: Str) -> List<Text> {
 
 test "a quarantined first stop is still first, so it's parted from a clean site" {
   typed = "Week 2 Mon Birch > Alder [Q] > Cedar [Q]\n"
-  expect run_keeping(farms(sick_first_stop("monthly"), `"mon"`), typed, moves: 1) == 0
+  expect run_keeping(practice_file(sick_first_stop("monthly"), ["mon"]), typed, moves: 1) == 0
   expect Stdout.out == """
     Day         Driving  Length  Visits in order ([Q] is quarantined)
     Week 1 Mon   3h 44m  4h 14m  Alder [Q]
@@ -599,18 +559,16 @@ test "a quarantined first stop is still first, so it's parted from a clean site"
 
 test "it takes a move to part a quarantined first stop from a settled clean site" {
   typed = "Week 2 Mon Birch > Alder [Q] > Cedar [Q]\n"
-  expect run_keeping(farms(sick_first_stop("monthly")), typed) == 1 and Stdout.out == ""
-  [line] = Log.lines else panic("expected one message")
-  expect line.ends_with(
+  expect run_keeping(practice_file(sick_first_stop("monthly")), typed) == 1 and Stdout.out == ""
+  expect only_message().ends_with(
     "Week 2 Mon has a clean site after a quarantined one. That's with --moves 0, and more may help"
   )
 }
 
 test "there's no calendar if a quarantined first stop leaves no day for a clean site" {
-  expect run_on(farms(sick_first_stop("weekly"), `"mon"`)) == 1 and Stdout.out == ""
-  [line] = Log.lines else panic("expected one message")
-  expect line.starts_with("fish-vet: found no calendar that suits the first stops.")
-  expect line.ends_with("Mon has a clean site after a quarantined one")
+  expect run_on(practice_file(sick_first_stop("weekly"), ["mon"])) == 1 and Stdout.out == ""
+  expect only_message().starts_with("fish-vet: found no calendar that suits the first stops.")
+  expect only_message().ends_with("Mon has a clean site after a quarantined one")
 }
 
 // A first stop, a site at the same spot, and one on the other side of home.
@@ -628,7 +586,7 @@ test "a day that loses a site just skips it, if that's the shorter drive" {
     Saved        3h 16m  (37%)
 
     """
-  expect run_keeping(farms(far_sides(), `"mon"`), printout) == 0
+  expect run_keeping(practice_file(far_sides(), ["mon"]), printout) == 0
   expect Stdout.out == """
     Day         Driving  Length  Visits in order ([Q] is quarantined)
     Week 2 Mon   5h 23m  6h 53m  Alder > Cedar > Birch
@@ -644,7 +602,7 @@ test "a day that loses a site just skips it, if that's the shorter drive" {
 }
 
 test "a kept day stays as it was when the practice's sites are listed in another order" {
-  entries: List<Text> = [
+  farms: List<Text> = [
     farm("Dahl", 0.6, -0.6),
     farm("Cedar", 0.6, -0.5, first_stop: true),
     farm("Birch", -0.3, 0.5),
@@ -659,7 +617,7 @@ test "a kept day stays as it was when the practice's sites are listed in another
     Saved         4h 27m  (42%)
 
     """
-  expect run_keeping(farms(entries, `"mon"`), printout) == 0
+  expect run_keeping(practice_file(farms, ["mon"]), printout) == 0
   expect Stdout.out == """
     Day         Driving  Length  Visits in order ([Q] is quarantined)
     Week 2 Mon   5h 57m  7h 57m  Cedar > Dahl > Alder > Birch
@@ -675,7 +633,7 @@ test "a kept day stays as it was when the practice's sites are listed in another
 }
 
 test "a row's order isn't kept if it has a clean site after a quarantined one, or only ties" {
-  practice = farms([
+  practice = practice_file([
     farm("Alder", 0.0, 0.3),
     farm("Birch", 0.4, 0.4, quarantined: true),
     farm("Cedar", 0.35, 0.0),
@@ -699,7 +657,7 @@ test "a row's order isn't kept if it has a clean site after a quarantined one, o
 }
 
 test "a kept day that gains a site gets its planned route, and is compared with its row's order" {
-  practice = farms(far_sides() + [farm("Dahl", 0.1, 0.0)], `"mon"`)
+  practice = practice_file(far_sides() + [farm("Dahl", 0.1, 0.0)], ["mon"])
   expect run_keeping(practice, "Week 2 Mon Alder > Cedar > Birch\nWeek 3 Mon Dahl\n", moves: 1) == 0
   expect Stdout.out == """
     Day         Driving  Length  Visits in order ([Q] is quarantined)
@@ -716,7 +674,7 @@ test "a kept day that gains a site gets its planned route, and is compared with 
 
 test "a bare CR ends a line of the kept calendar" {
   typed = "Week 1 Mon Alder\rWeek 2 Tue Birch > Tanks >5 m\rWeek 4 Tue Cedar\r"
-  expect run_keeping(three_neighbors("monthly"), typed) == 0
+  expect run_keeping(practice_file(three_neighbors("monthly")), typed) == 0
   expect Stdout.out == """
     Day         Driving  Length  Visits in order ([Q] is quarantined)
     Week 1 Mon   3h 44m  4h 14m  Alder
@@ -735,14 +693,14 @@ test "a bare CR ends a line of the kept calendar" {
 
 test "sites that are joined by a > without its spaces are refused" {
   typed = "My round\r\nWeek 3 Tue Birch>Alder >cedar\r\n"
-  expect run_keeping(three_neighbors("monthly"), typed) == 2 and Stdout.out == ""
+  expect run_keeping(practice_file(three_neighbors("monthly")), typed) == 2 and Stdout.out == ""
   expect Log.lines
     == ["fish-vet: calendar.txt: line 2: a > between two sites needs a space on each side"]
 }
 
 test "the second line of a wrapped row is refused" {
   typed = "Week 1 Mon Alder\nWeek 3 Tue Birch\n  > Cedar\n"
-  expect run_keeping(three_neighbors("monthly"), typed) == 2 and Stdout.out == ""
+  expect run_keeping(practice_file(three_neighbors("monthly")), typed) == 2 and Stdout.out == ""
   expect Log.lines
     == ["fish-vet: calendar.txt: line 3: a line can't begin with >, so put each day on one line"]
 }
@@ -751,12 +709,14 @@ const wont_help =
   "more won't help. No settled site may be made overdue, so try taking one out of the kept calendar"
 
 test "more moves won't help if any other day would make a site overdue" {
-  practice =
-    farms([farm("Alder", 0.0, 1.0, first_stop: true), farm("Birch", 0.1, 1.1, first_stop: true)])
+  practice = practice_file([
+    farm("Alder", 0.0, 1.0, first_stop: true),
+    farm("Birch", 0.1, 1.1, first_stop: true),
+  ])
   limit = each(2, 1000)
   expect run_keeping(practice, "Week 1 Mon Alder > Birch\n", limit) == 1 and Stdout.out == ""
-  [line] = Log.lines else panic("expected one message")
-  expect line.ends_with("more than one first stop. That's with --moves {limit}, and {wont_help}")
+  expect only_message()
+    .ends_with("more than one first stop. That's with --moves {limit}, and {wont_help}")
 }
 
 // What a kept calendar may have for a monthly site. Only the first leaves it settled.
@@ -773,7 +733,7 @@ fn rows_for(name: Str, week: Int, kept_as: KeptAs) -> Text {
 
 test "more moves are suggested just when the limit holds back a settled site" {
   // Far can't be seen within a day, so there's never a calendar.
-  practice = farms([farm("Far", 0.0, 9.0), farm("Alder", 0.0, 0.1)])
+  practice = practice_file([farm("Far", 0.0, 9.0), farm("Alder", 0.0, 0.1)])
   (far, alder) = (each(KeptAs.all), each(KeptAs.all))
   typed = rows_for("Far", 1, far) + rows_for("Alder", 2, alder) + "Week 3 Mon Weir\n"
   limit = each(0, 1, 2)
@@ -788,13 +748,12 @@ test "more moves are suggested just when the limit holds back a settled site" {
     "more won't help"
   }
 
-  [line] = Log.lines else panic("expected one message")
-  expect line.ends_with(". That's with --moves {limit}, and {advice}")
+  expect only_message().ends_with(". That's with --moves {limit}, and {advice}")
 }
 
 // This follows README.md's advice for an overdue site.
 test "better days that are typed into the new printout stay, with no moves" {
-  practice = three_neighbors("weekly").replace(`"mon", "tue"`, `"mon", "tue", "wed"`)
+  practice = practice_file(three_neighbors("weekly"), ["mon", "tue", "wed"])
   var typed = "Week 2 Mon Alder\nWeek 4 Mon Alder\n"
   for week in 1..=4 { typed.add("Week {week} Wed Birch > Cedar\n") }
   expect run_keeping(practice, typed, moves: 1) == 0
@@ -809,13 +768,13 @@ test "better days that are typed into the new printout stay, with no moves" {
 }
 
 test "the same one of several equally good calendars is always chosen" {
-  entries: List<Text> = [
+  farms: List<Text> = [
     farm("Alder", 0.0, 1.0, "twice_monthly", quarantined: true),
     farm("Birch", 0.1, 1.1, "twice_monthly"),
     farm("Cedar", 0.25, 1.05),
     farm("Dahl", 0.0, -0.4),
   ]
-  expect run_on(farms(entries, `"mon", "thu"`)) == 0
+  expect run_on(practice_file(farms, ["mon", "thu"])) == 0
   expect Stdout.out == """
     Day         Driving  Length  Visits in order ([Q] is quarantined)
     Week 2 Thu   5h 55m  7h 55m  Dahl > Cedar > Birch > Alder [Q]
@@ -829,7 +788,7 @@ test "the same one of several equally good calendars is always chosen" {
 }
 
 test "a clean site leaves a quarantined first stop's day, to join a neighbor" {
-  practice = farms(sick_first_stop("monthly") + [farm("Dahl", 0.3, 0.9)], `"sat", "sun"`)
+  practice = practice_file(sick_first_stop("monthly") + [farm("Dahl", 0.3, 0.9)], ["sat", "sun"])
   typed = "Week 1 Sun Dahl\nWeek 4 Sun Birch > Alder > Cedar\n"
   expect run_keeping(practice, typed, moves: 1) == 0
   expect Stdout.out == """
@@ -848,7 +807,7 @@ test "a clean site leaves a quarantined first stop's day, to join a neighbor" {
 }
 
 test "a site with a bad gap across the month's end moves without counting" {
-  entries: List<Text> = [farm("Alder", 0.0, 1.0, "weekly"), farm("Birch", 0.1, 1.1, "weekly")]
+  farms: List<Text> = [farm("Alder", 0.0, 1.0, "weekly"), farm("Birch", 0.1, 1.1, "weekly")]
   typed = """
     Week 1 Mon Alder
     Week 1 Tue Birch
@@ -859,7 +818,7 @@ test "a site with a bad gap across the month's end moves without counting" {
     Week 4 Thu Alder
 
     """
-  expect run_keeping(farms(entries, `"mon", "tue", "wed", "thu"`), typed) == 0
+  expect run_keeping(practice_file(farms, ["mon", "tue", "wed", "thu"]), typed) == 0
   expect Stdout.out == """
     Day         Driving  Length  Visits in order ([Q] is quarantined)
     Week 1 Tue   4h 11m  5h 11m  Alder > Birch
@@ -878,13 +837,13 @@ test "a site with a bad gap across the month's end moves without counting" {
 }
 
 test "a site's own name may have a > in it, and a name that ends in one is dropped" {
-  entries: List<Text> = [
+  farms: List<Text> = [
     farm("Alder", 0.0, 1.0),
     farm("Birch", 0.1, 1.1),
     farm("Birch>Alder", 0.25, 1.05),
   ]
   typed = "Week 1 Mon birch>alder\nWeek 3 Mon Alder > Birch > Alder>\n"
-  expect run_keeping(farms(entries, `"mon"`), typed) == 0
+  expect run_keeping(practice_file(farms, ["mon"]), typed) == 0
   expect Stdout.out == """
     Day         Driving  Length  Visits in order ([Q] is quarantined)
     Week 1 Mon   4h 02m  4h 32m  Birch>Alder
@@ -901,23 +860,21 @@ test "a site's own name may have a > in it, and a name that ends in one is dropp
 }
 
 fn one_long_visit() -> Text {
-  farms([farm("Alder", 0.0, 1.0, minutes: 257), farm("Birch", 0.0, -0.1)], `"mon"`)
+  practice_file([farm("Alder", 0.0, 1.0, minutes: 257), farm("Birch", 0.0, -0.1)], ["mon"])
 }
 
 test "a visit that's a minute too long for any day is named" {
   expect run_on(one_long_visit()) == 1 and Stdout.out == ""
-  [line] = Log.lines else panic("expected one message")
-  expect line.ends_with("is 0h 01m too long, with Alder")
+  expect only_message().ends_with("is 0h 01m too long, with Alder")
 }
 
 test "more moves won't help if no site is settled" {
   expect run_keeping(one_long_visit(), "Week 1 Sun Alder > Birch\n") == 1 and Stdout.out == ""
-  [line] = Log.lines else panic("expected one message")
-  expect line.ends_with("That's with --moves 0, and more won't help")
+  expect only_message().ends_with("That's with --moves 0, and more won't help")
 }
 
 test "a second row for a day is reported with its line" {
-  practice = farms([farm("Alder", 0.0, 1.0), farm("Birch", 0.1, 1.1)], `"mon"`)
+  practice = practice_file([farm("Alder", 0.0, 1.0), farm("Birch", 0.1, 1.1)], ["mon"])
   expect run_keeping(practice, "Week 1 Mon Alder\n\nweek 1 MON Birch\n") == 2 and Stdout.out == ""
   expect Log.lines == ["fish-vet: calendar.txt: line 3: this day already has a row"]
 }
