@@ -58,3 +58,27 @@ pub fn only_message() -> Text {
   [line] = Log.lines else panic("expected one message")
   line
 }
+
+// ---- Practices that several files use
+
+// Two distant neighbors, and a pond near home.
+pub fn valley(day_minutes: Int = 480) -> Text {
+  farms: List<Text> = [
+    farm("Mill Pond", 0.0, -0.1, "weekly"),
+    farm("Far Hatchery", 0.0, 1.0, "twice_monthly", minutes: 60, quarantined: true),
+    farm("Far Lake", 0.0, 1.1, minutes: 45),
+  ]
+  practice_file(farms, ["tue", "thu"], day_minutes)
+}
+
+pub fn three_neighbors(visits: Str) -> List<Text> {
+  [
+    farm("Alder", 0.0, 1.0, visits),
+    farm("Birch", 0.1, 1.1, visits),
+    farm("Cedar", 0.25, 1.05, visits),
+  ]
+}
+
+pub fn one_long_visit() -> Text {
+  practice_file([farm("Alder", 0.0, 1.0, minutes: 257), farm("Birch", 0.0, -0.1)], ["mon"])
+}
