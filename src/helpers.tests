@@ -65,6 +65,13 @@ pub fn order_by_hand(practice: Practice, stops: [Place], row: Route) -> Route {
 // A generated site, up to three hours from home.
 pub data Pond { visits: Frequency, east: i8, north: i8, quarantined: Bool }
 
+pub type FewPonds = List<Pond> where it.size <= 10
+
 pub fn sites_of(ponds: [Pond]) -> List<Site> {
   ponds.map(pond => site(pond.visits, pond.east, pond.north, pond.quarantined))
+}
+
+// Brings the ponds close enough that a few can all be seen in a day of 24 hours.
+pub fn nearby_sites_of(ponds: [Pond]) -> List<Site> {
+  ponds.map(pond => site(pond.visits, pond.east / 3, pond.north / 3, pond.quarantined))
 }

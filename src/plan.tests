@@ -1,4 +1,4 @@
-import ./helpers { Pond, calendar_of, keeping, practice_of, site, sites_of }
+import ./helpers { FewPonds, calendar_of, keeping, practice_of, site, sites_of }
 import ./old_planner { OldPlanner }
 
 fn neighbors() -> Practice { practice_of([site(:monthly, 50), site(:monthly, 51)]) }
@@ -24,6 +24,11 @@ test "a calendar that saves driving by breaking a rule is never chosen" {
   }
 }
 
+test "a proposal that moves too many settled sites is refused, though it's valid and shorter" {
+  expect Plan.choose(neighbors(), apart(), together(), keeping(apart(), 0)) fails ForbiddenMove {}
+  expect Plan.choose(neighbors(), apart(), together(), keeping(apart(), 1)).days == together()
+}
+
 test "there's no plan if the old planner puts a clean site after a quarantined one" {
   practice = practice_of([site(:monthly, 5, quarantined: true), site(:monthly, 6)])
   stops: List<Int> = [0, 1]
@@ -36,8 +41,6 @@ test "there's no plan if the old planner puts a clean site after a quarantined o
     ..,
   }
 }
-
-type FewPonds = List<Pond> where it.size <= 10
 
 // This looks at the plan as a farmer would, without the rules module.
 test "over two months, each site is seen on time and before any quarantined one" (ponds: FewPonds) {
@@ -57,9 +60,4 @@ test "over two months, each site is seen on time and before any quarantined one"
     expect seen.size == 2 * visits and seen.all(day => day % 7 < 5)
     for at in 1..seen.size { expect (seen[at] - seen[at - 1] - usual_gap).abs() <= leeway }
   }
-}
-
-test "a proposal that moves too many settled sites is refused, though it's valid and shorter" {
-  expect Plan.choose(neighbors(), apart(), together(), keeping(apart(), 0)) fails ForbiddenMove {}
-  expect Plan.choose(neighbors(), apart(), together(), keeping(apart(), 1)).days == together()
 }

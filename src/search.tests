@@ -1,5 +1,5 @@
 import ./helpers {
-  Pond, calendar_of, first_stop, keeping, order_by_hand, practice_of, site, sites_of,
+  FewPonds, calendar_of, first_stop, keeping, order_by_hand, practice_of, site, sites_of,
 }
 import ./month { Day }
 import ./practice { Site }
@@ -56,8 +56,6 @@ test "a month with no minute to spare is filled" {
 test "a practice with no sites has an empty calendar" {
   expect improved(practice_of([])) == calendar.empty()
 }
-
-type FewPonds = List<Pond> where it.size <= 10
 
 test "the search keeps the rules and the old ordering, and adds no driving" (ponds: FewPonds) {
   practice = practice_of(sites_of(ponds), day_minutes: 900)
