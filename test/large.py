@@ -1,5 +1,8 @@
 #!/usr/bin/env python3
-"""Plans practices of 200 sites with the built program, and checks what it prints from scratch."""
+"""Plans practices of 200 sites with the built program, and checks what it prints from scratch.
+
+Each check is given its sites and any printout that it starts from, and changes neither.
+"""
 import json
 import math
 import os
@@ -7,6 +10,7 @@ import random
 import re
 import subprocess
 import sys
+from collections import namedtuple
 from pathlib import Path
 
 # The old planner is called directly here, and not through the program's glue.
@@ -15,10 +19,14 @@ sys.path.append(str(Path(__file__).resolve().parent.parent / "legacy"))
 import route_planner
 
 WEEKDAYS = ["Mon", "Tue", "Wed", "Thu", "Fri", "Sat", "Sun"]
+USUAL_WORKDAYS = WEEKDAYS[:5]
 VISITS_AND_GAPS = {"weekly": (4, 6, 8), "twice_monthly": (2, 12, 16), "monthly": (1, 28, 28)}
 HOME = {"lat": 44.0, "lon": -91.0}
 SPEED_KMH = 55
 DAY_MINUTES = 600
+
+# A printed row. Its day counts from 0, and `marks` says which of its names have [Q].
+Row = namedtuple("Row", "day driving length names marks")
 
 
 def make_sites(count):
@@ -40,6 +48,12 @@ def make_sites(count):
     ]
 
 
+def with_first_stops(sites):
+    """Makes six sites first stops, one of them quarantined."""
+    firsts = [{**site, "first_stop": True, "quarantined": at == 0} for at, site in enumerate(sites[:6])]
+    return firsts + sites[6:]
+
+
 def drive_minutes(start, end):
     def on_sphere(point):
         lat, lon = math.radians(point["lat"]), math.radians(point["lon"])
@@ -49,30 +63,24 @@ def drive_minutes(start, end):
     return math.ceil(km * 60 / SPEED_KMH)
 
 
-def printed_minutes(text):
-    return [int(hours) * 60 + int(minutes) for hours, minutes in re.findall(r"(\d+)h (\d\d)m", text)]
-
-
 def route_driving(route):
     points = [HOME, *(site["at"] for site in route), HOME]
     return sum(map(drive_minutes, points, points[1:]))
 
 
-def in_old_order(stops):
-    stops = sorted(stops, key=SITES.index)
+def planned_route(sites, stops):
+    stops = sorted(stops, key=sites.index)
     points = [*(site["at"] for site in stops), HOME]
     minutes = [[drive_minutes(start, end) for end in points] for start in points]
     route = [stops[at] for at in route_planner.order_day(minutes, [site["quarantined"] for site in stops])]
     return sorted(route, key=lambda site: not site.get("first_stop"))
 
 
-def in_kept_order(stops, row_names):
-    sites = {site["name"]: site for site in SITES}
-    row = [sites[name] for name in row_names if name in sites]
+def driven_route(sites, stops, row):
     quarantined = [site["quarantined"] for site in row]
-    planned = in_old_order(stops)
+    planned = planned_route(sites, stops)
     is_better = (
-        sorted(row, key=SITES.index) == sorted(stops, key=SITES.index)
+        sorted(row, key=sites.index) == sorted(stops, key=sites.index)
         and route_driving(row) < route_driving(planned)
         and not any(site.get("first_stop") for site in row[1:])
         and quarantined == sorted(quarantined)
@@ -80,134 +88,161 @@ def in_kept_order(stops, row_names):
     return row if is_better else planned
 
 
-def old_driving(workdays):
-    demands = [(VISITS_AND_GAPS[site["visits"]][0], site["minutes"]) for site in SITES]
+def old_driving(sites, workdays):
+    demands = [(VISITS_AND_GAPS[site["visits"]][0], site["minutes"]) for site in sites]
     days = route_planner.choose_days(demands, [weekday in workdays for weekday in WEEKDAYS * 4])
-    return sum(route_driving(in_old_order(SITES[at] for at in day)) for day in days)
+    return sum(route_driving(planned_route(sites, (sites[at] for at in day))) for day in days)
 
 
-def run(extra_fields, *options):
-    with open("practice.json", "w") as file:
-        practice = {"home": HOME, "speed_kmh": SPEED_KMH, "day_minutes": DAY_MINUTES}
-        json.dump({**practice, **extra_fields, "sites": SITES}, file)
+def run(sites, *options, workdays=None):
+    practice = {"home": HOME, "speed_kmh": SPEED_KMH, "day_minutes": DAY_MINUTES, "sites": sites}
+    if workdays:
+        practice["workdays"] = [weekday.lower() for weekday in workdays]
 
+    Path("practice.json").write_text(json.dumps(practice))
     return subprocess.check_output([os.environ["PROGRAM"], *options, "practice.json"], text=True)
 
 
-def printed_rows(printout):
-    """Returns each day's length and names, by its week and weekday."""
-    rows = re.findall(r"^Week (\d) (\w+) (.*m)  (.*)", printout, re.MULTILINE)
-    return {
-        (week, weekday): (printed_minutes(times)[1], stops.replace(" [Q]", "").split(" > "))
-        for week, weekday, times, stops in rows
-    }
+def run_keeping(sites, kept, *options):
+    """Returns the new printout, and its list of who to phone."""
+    Path("calendar.txt").write_text(kept)
+    printout = run(sites, "--keep", "calendar.txt", *options)
+    _, _, changes = printout.split("\n\n")
+    return printout, changes
 
 
-def check_calendar(calendar, workdays, kept=""):
-    """Returns each site's days, and the month's driving."""
-    kept_names = {day: names for day, (_, names) in printed_rows(kept).items()}
-    sites = {site["name"]: site for site in SITES}
-    visit_days = {name: [] for name in sites}
-    total_driving = 0
-    for line in calendar.splitlines()[1:]:
-        week, weekday, times, stops = re.fullmatch(r"Week (\d) (\w+) (.*m)  (.*)", line).groups()
-        assert weekday in workdays, line
-        route = [sites[stop.removesuffix(" [Q]")] for stop in stops.split(" > ")]
-        for site in route:
-            visit_days[site["name"]].append((int(week) - 1) * 7 + WEEKDAYS.index(weekday))
-
-        quarantined = [site["quarantined"] for site in route]
-        assert quarantined == sorted(quarantined), line
-        assert quarantined == [stop.endswith("[Q]") for stop in stops.split(" > ")], line
-        assert route == in_kept_order(route, kept_names.get((week, weekday), [])), line
-        assert not any(site.get("first_stop") for site in route[1:]), line
-
-        driving = route_driving(route)
-        length = driving + sum(site["minutes"] for site in route)
-        assert printed_minutes(times) == [driving, length] and length <= DAY_MINUTES, line
-        total_driving += driving
-
-    for name, days in visit_days.items():
-        visits, shortest, longest = VISITS_AND_GAPS[sites[name]["visits"]]
-        assert len(days) == visits, (name, days)
-        gaps = [later - day for day, later in zip(days, days[1:] + [days[0] + 28])]
-        assert all(shortest <= gap <= longest for gap in gaps), (name, days)
-
-    return visit_days, total_driving
+def printed_minutes(text):
+    return [int(hours) * 60 + int(minutes) for hours, minutes in re.findall(r"(\d+)h (\d\d)m", text)]
 
 
-def check_plan(workdays, extra_fields):
-    output = run(extra_fields)
-    calendar, comparison = output.split("\n\n")
-    _, total_driving = check_calendar(calendar, workdays)
+def calendar_text(printout):
+    return printout.split("\n\n")[0]
 
-    old, new, saved = printed_minutes(comparison)[:3]
-    assert old == old_driving(workdays), comparison
-    assert new == total_driving and saved == old - new, comparison
-    assert new < 0.6 * old, comparison
-    return output
+
+def read_row(line):
+    week, weekday, times, route = re.fullmatch(r"Week (\d) (\w+) (.*m)  (.*)", line).groups()
+    driving, length = printed_minutes(times)
+    stops = route.split(" > ")
+    return Row(
+        day=(int(week) - 1) * 7 + WEEKDAYS.index(weekday),
+        driving=driving,
+        length=length,
+        names=[stop.removesuffix(" [Q]") for stop in stops],
+        marks=[stop.endswith("[Q]") for stop in stops],
+    )
+
+
+def read_rows(printout):
+    return [read_row(line) for line in calendar_text(printout).splitlines()[1:]]
+
+
+def visit_days(rows, name):
+    return [row.day for row in rows for stop in row.names if stop == name]
 
 
 def day_names(days):
     return ", ".join(f"Week {day // 7 + 1} {WEEKDAYS[day % 7]}" for day in days)
 
 
-def check_given_back(printout):
-    Path("calendar.txt").write_text(printout)
-    calendar, _, changes = run({}, "--keep", "calendar.txt").split("\n\n")
-    assert calendar == printout.split("\n\n")[0] and changes == "No site's days change.\n"
+def check_calendar(sites, rows, workdays=USUAL_WORKDAYS, kept_rows=()):
+    by_name = {site["name"]: site for site in sites}
+    kept = {row.day: [by_name[name] for name in row.names if name in by_name] for row in kept_rows}
+    for row in rows:
+        assert WEEKDAYS[row.day % 7] in workdays, row
+        route = [by_name[name] for name in row.names]
+        quarantined = [site["quarantined"] for site in route]
+        assert quarantined == sorted(quarantined), row
+        assert quarantined == row.marks, row
+        assert route == driven_route(sites, route, kept.get(row.day, [])), row
+        assert not any(site.get("first_stop") for site in route[1:]), row
+
+        assert row.driving == route_driving(route), row
+        assert row.length == row.driving + sum(site["minutes"] for site in route), row
+        assert row.length <= DAY_MINUTES, row
+
+    for name, site in by_name.items():
+        visits, shortest, longest = VISITS_AND_GAPS[site["visits"]]
+        days = visit_days(rows, name)
+        assert len(days) == visits, (name, days)
+        gaps = [later - day for day, later in zip(days, days[1:] + [days[0] + 28])]
+        assert all(shortest <= gap <= longest for gap in gaps), (name, days)
 
 
-def check_keeping(printout, limit):
-    """Gives a printout back, first as it is, and then after some edits to the practice."""
-    check_given_back(printout)
-    old_days, _ = check_calendar(printout.split("\n\n")[0], WEEKDAYS[:5])
-    for site in SITES[:5]:
-        site["quarantined"] = not site["quarantined"]
-    SITES[5]["name"] = "New Pond"
+def check_fresh_plan(sites, printout, workdays=USUAL_WORKDAYS):
+    rows = read_rows(printout)
+    check_calendar(sites, rows, workdays)
 
-    calendar, _, changes = run({}, "--keep", "calendar.txt", "--moves", str(limit)).split("\n\n")
-    new_days, _ = check_calendar(calendar, WEEKDAYS[:5], printout)
+    _, comparison = printout.split("\n\n")
+    old, new, saved = printed_minutes(comparison)[:3]
+    assert old == old_driving(sites, workdays), comparison
+    assert new == sum(row.driving for row in rows) and saved == old - new, comparison
+    assert new < 0.6 * old, comparison
+
+
+def check_given_back(sites, kept):
+    printout, changes = run_keeping(sites, kept)
+    assert calendar_text(printout) == calendar_text(kept) and changes == "No site's days change.\n"
+
+
+def check_moves_after_edits(sites, kept, limit):
+    """Gives a printout back with five quarantines changed and a site renamed."""
+    edited = [
+        *({**site, "quarantined": not site["quarantined"]} for site in sites[:5]),
+        {**sites[5], "name": "New Pond"},
+        *sites[6:],
+    ]
+    printout, changes = run_keeping(edited, kept, "--moves", str(limit))
+    rows, kept_rows = read_rows(printout), read_rows(kept)
+    check_calendar(edited, rows, kept_rows=kept_rows)
+
     expected = []
-    for site in SITES:
+    for site in edited:
         name = site["name"]
-        before, after = old_days.get(name), new_days[name]
-        if before is None:
+        before, after = visit_days(kept_rows, name), visit_days(rows, name)
+        if not before:
             expected.append(f"New {name} on {day_names(after)}")
         elif before != after:
             wait = 28 - before[-1] + after[0]
             assert wait <= VISITS_AND_GAPS[site["visits"]][2], name
             expected.append(f"Moved {name} from {day_names(before)} to {day_names(after)} ({wait}-day wait)")
 
-    assert changes.splitlines() == [*expected, "Dropped Pond 5"], changes
+    assert changes.splitlines() == [*expected, f"Dropped {sites[5]['name']}"], changes
     assert 0 < sum(line.startswith("Moved") for line in expected) <= limit, changes
 
 
-def check_first_stops():
-    """Makes six sites first stops, one of them quarantined, and gives that printout back."""
-    for at, site in enumerate(SITES[:6]):
-        site.update(first_stop=True, quarantined=at == 0)
-
-    printout = check_plan(WEEKDAYS[:5], {})
-    check_given_back(printout)
-    return printout
-
-
-def check_no_day_grows(printout):
+def check_no_day_grows(sites, kept):
     """Gives a printout back with the practice shuffled, and then with sites dropped too."""
-    Path("calendar.txt").write_text(printout)
-    before = printed_rows(printout)
-    random.Random(2).shuffle(SITES)
-    for dropped in 0, 20:
-        del SITES[:dropped]
-        calendar = run({}, "--keep", "calendar.txt").split("\n\n")[0]
-        check_calendar(calendar, WEEKDAYS[:5], printout)
-        for day, (length, _) in printed_rows(calendar).items():
-            assert length <= before[day][0], day
+    kept_rows = read_rows(kept)
+    kept_lengths = {row.day: row.length for row in kept_rows}
+    shuffled = list(sites)
+    random.Random(2).shuffle(shuffled)
+    for edited in shuffled, shuffled[20:]:
+        printout, _ = run_keeping(edited, kept)
+        rows = read_rows(printout)
+        check_calendar(edited, rows, kept_rows=kept_rows)
+        for row in rows:
+            assert row.length <= kept_lengths[row.day], row
 
 
-SITES = make_sites(200)
-printout = check_plan(WEEKDAYS[:5], {})
-check_plan(WEEKDAYS[2:], {"workdays": ["wed", "thu", "fri", "sat", "sun"]})
-check_keeping(printout, limit=20)
-check_no_day_grows(check_first_stops())
+def check_usual_week(sites):
+    printout = run(sites)
+    check_fresh_plan(sites, printout)
+    check_given_back(sites, printout)
+    check_moves_after_edits(sites, printout, limit=20)
+
+
+def check_weekend_work(sites):
+    workdays = WEEKDAYS[2:]
+    check_fresh_plan(sites, run(sites, workdays=workdays), workdays)
+
+
+def check_first_stops(sites):
+    printout = run(sites)
+    check_fresh_plan(sites, printout)
+    check_given_back(sites, printout)
+    check_no_day_grows(sites, printout)
+
+
+check_usual_week(make_sites(200))
+check_weekend_work(make_sites(200))
+check_first_stops(with_first_stops(make_sites(200)))
